@@ -1,0 +1,75 @@
+// A crash report, as the crash server sends it.
+import json { Json }
+import ./ids { Address, BuildId }
+
+pub data Crash is Json {
+  app: Release,
+  reason: Text,           // such as SIGSEGV
+  images: List<Image>,    // the libraries that were loaded
+  frames: List<Address>,  // from where it crashed out to where its thread began
+}
+
+// A build of the app. A later build has a higher number, and `version` is only for people.
+pub data Release is Json { build: Int, version: Text }
+
+pub Release is Ordered
+
+// A library, or the app's own executable, as it was loaded in the process that crashed.
+pub data Image is Json {
+  name: Text,
+  build_id: Text? = none,
+  load_address: Address,
+  size: u64,
+  // This has no default, since a system library that passed for the app's would merge crashes.
+  system: Bool,
+}
+
+// One library with no usable ID, among hundreds, shouldn't spoil a whole report.
+pub fn Image.build(self) -> BuildId? { BuildId.read(try @build_id) }
+
+// A place in a library, which is the same wherever the library was loaded.
+pub data Location { image: read Image, offset: u64 }
+
+// The address of the code that a frame was running. Every frame but the first holds a return
+// address, which is just past its call, and so may be in the next function or the next library.
+pub spec fn Crash.running_at(self, frame: Int) -> Int {
+  if frame == 0 { @frames[0].value } else { @frames[frame].value - 1 }
+}
+
+pub spec fn Image.holds(self, address: Int) -> Bool {
+  @load_address.value <= address < @load_address.value + @size
+}
+
+// Returns none if the frame is in no library. If the report puts it in two, one of them is wrong,
+// so that's none as well.
+pub fn Crash.locate(self, frame: Size) -> Location? {
+  require frame < @frames.size
+  claim (result is not none) == (@images.count(image => image.holds(@running_at(frame))) == 1)
+  claim if result is some(location) {
+    @images.has(location.image)
+      and location.image.holds(@running_at(frame))
+      and location.offset == @running_at(frame) - location.image.load_address.value
+  }
+
+  address = if frame == 0 { @frames[0].value } else { try @frames[frame].value.checked_sub(1) }
+  var found: Location? = none
+  for image in @images {
+    offset = address.checked_sub(image.load_address.value) else continue
+    if offset >= image.size { continue }
+    if found is not none { return none }
+    found = Location { image, offset }
+  }
+
+  found
+}
+
+// The builds whose tables this crash needs, which are few of the libraries that were loaded.
+pub fn Crash.builds_on_stack(self) -> Set<BuildId> {
+  var builds = Set<BuildId>()
+  for frame in 0..@frames.size {
+    location = @locate(frame) else continue
+    if location.image.build() is some(build) { builds.add(build) }
+  }
+
+  builds
+}
