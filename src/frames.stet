@@ -1,0 +1,68 @@
+// Turns a crash's addresses into frames that can be compared with those of other crashes.
+import ./ids { BuildId }
+import ./reports { Crash, Image }
+import ./symbols { Table }
+
+pub data Library { name: Text, is_system: Bool }
+
+// No case holds a raw address, since that changes with each launch.
+pub type Frame =
+  | named(Library, Text)            // a function, which is the same in every build
+  | unnamed(Library, BuildId, u64)  // an offset, which only means something in that build
+  | unidentified(Library)           // somewhere in a library that has no build ID
+  | unknown                         // in no library
+
+// The symbol tables that have been fetched.
+pub type Tables { by_build: Map<BuildId, Table> = Map() }
+  claim every build, table in @by_build { table.build == build }
+
+pub fn Tables.new() -> Tables { Tables {} }
+
+pub fn Tables.add(edit self, take table: Table) { @by_build[table.build] = table }
+
+// A library's folder differs from one device to the next, so it's left out.
+fn library_of(image: Image) -> Library {
+  Library { name: image.name.split('/').last() else "", is_system: image.system }
+}
+
+// Says whether one of the crash's frames was in this function, according to the table of the very
+// build that was loaded at that address.
+spec fn Tables.vouch_for(self, name: Str, crash: Crash, frame: Int) -> Bool {
+  any image in crash.images {
+    image.holds(crash.running_at(frame)) and any _, table in @by_build {
+      image.build() == table.build and any symbol in table.symbols {
+        table.lists(name, symbol.depth, crash.running_at(frame) - image.load_address.value)
+      }
+    }
+  }
+}
+
+// One address is several frames if functions were inlined there. The innermost comes first.
+fn Tables.expand(self, crash: Crash, frame: Size) -> List<Frame> {
+  require frame < crash.frames.size
+  claim not result.is_empty()
+  claim every each in result {
+    if each is :named(_, name) { @vouch_for(name, crash, frame) }
+  }
+
+  location = crash.locate(frame) else return [:unknown]
+  library = library_of(location.image)
+  build = location.image.build() else return [:unidentified(library)]
+  names = if @by_build.get(build) is some(table) { table.functions_at(location.offset) } else { [] }
+  if names.is_empty() { return [:unnamed(library, build, location.offset)] }
+  names.reversed().map(name => Frame.named(library, name))
+}
+
+// Returns the crash's stack, from where it crashed outward.
+pub fn Tables.name_stack(self, crash: Crash) -> List<Frame> {
+  // An address is never named from another build's table.
+  claim every each in result {
+    if each is :named(_, name) {
+      any frame in 0..crash.frames.size { @vouch_for(name, crash, frame) }
+    }
+  }
+
+  var stack = List<Frame>()
+  for frame in 0..crash.frames.size { stack.append(@expand(crash, frame)) }
+  stack
+}
