@@ -12,6 +12,25 @@ pub type Frame =
   | unidentified(Library)           // somewhere in a library that has no build ID
   | unknown                         // in no library
 
+// Says whether this is a known place in the app's own code, or in a library that it ships.
+pub fn Frame.is_app(self) -> Bool {
+  self is :named(library, _) | :unnamed(library, _, _) and not library.is_system
+}
+
+// Says whether another frame that equals this one has to be the same code.
+pub fn Frame.is_located(self) -> Bool { self is :named(_, _) | :unnamed(_, _, _) }
+
+pub Frame is Shown {
+  fn text(self) -> Text {
+    match self {
+      :named(library, function) => "{function} ({library.name})"
+      :unnamed(library, build, offset) => "{library.name}+0x{offset.hex(1)} (build ID {build})"
+      :unidentified(library) => "? ({library.name}, which has no build ID)"
+      :unknown => "?"
+    }
+  }
+}
+
 // The symbol tables that have been fetched.
 pub type Tables { by_build: Map<BuildId, Table> = Map() }
   claim every build, table in @by_build { table.build == build }

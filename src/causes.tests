@@ -1,0 +1,67 @@
+import ./frames { Library, stack_of }
+import ./ids { build_id }
+import ./recursion { collapse }
+
+fn cause_of(names: Str, reason: Str = "SIGSEGV") -> Cause? { of(reason, collapse(stack_of(names))) }
+
+fn are_grouped(a: Str, b: Str, reason: Str = "SIGSEGV") -> Bool {
+  cause_of(a, reason) is some(cause) and cause_of(b, reason) == cause
+}
+
+test "the same ending in the system isn't a shared cause" {
+  expect not are_grouped(
+    "_kill _raise _abort pay _loop main",
+    "_kill _raise _abort sync _loop main",
+  )
+  expect not are_grouped("_kill _raise _abort _draw", "_kill _raise _abort _decode")
+  expect not are_grouped("_abort", "_abort")
+  expect not are_grouped("_abort ? _start", "_abort ? _start")
+  expect not are_grouped("", "")
+}
+
+test "nor is the code that started the event loop" {
+  start = each("main", "run_app start_app main", "run_thread _start")
+  expect not are_grouped("_send _draw _loop {start}", "_send _timer _loop {start}")
+  expect are_grouped("_send _draw _loop {start}", "_send _draw _loop {start}")
+}
+
+test "nor is that code when it has no names" {
+  start = [u64(1), 2, 3].map(offset => {
+    Frame.unnamed(Library { name: "App", is_system: false }, build_id("a1"), offset)
+  })
+
+  expect of("SIGSEGV", collapse(stack_of("_send _draw _loop") + start))
+    != of("SIGSEGV", collapse(stack_of("_send _timer _loop") + start))
+}
+
+test "nor is the app's own way of giving up" {
+  expect not are_grouped("_abort die check pay _loop main", "_abort die check sync _loop main")
+}
+
+test "one bug is one group, whatever the system did and however it was reached" {
+  expect are_grouped("_copy total pay tap _loop main", "_fast _move total _each pay tap menu main")
+  expect are_grouped("_copy tap _loop main", "? tap _new_loop _loop main")
+  expect are_grouped("_copy put upload work _start", "_move put upload work _clone")
+}
+
+test "a crash that's all in the system is grouped by its whole stack" {
+  expect are_grouped("_gpu _draw _start", "_gpu _draw _draw _start")
+}
+
+test "different kinds of crash in one place are different causes" {
+  expect cause_of("total pay tap", "SIGSEGV") != cause_of("total pay tap", "SIGFPE")
+}
+
+test "the depth of a recursion doesn't matter" {
+  expect are_grouped("leaf walk open _loop main", "leaf walk walk walk open _loop main")
+}
+
+test "a stack overflow is grouped by its cycle, wherever the stack ran out" {
+  expect are_grouped("a b c a b c a", "_alloc log c a b c a b c", "stack_overflow")
+  expect not are_grouped("log a b a b", "log a c a c", "stack_overflow")
+  expect not are_grouped("_fit _size _fit _size a", "_fit _size _fit _size b", "stack_overflow")
+}
+
+test "any other crash in a cycle keeps its place" {
+  expect not are_grouped("a b a b main", "b a b a main")
+}
