@@ -1,0 +1,113 @@
+// Counts reports into groups, and ranks the groups.
+import ./causes { Cause }
+import ./recursion { Call }
+import ./reports { Release }
+
+// A report that has no ID goes by its position in the server's list, counting from 1.
+pub type ReportId = given(Text) | position(Int)
+
+pub ReportId is Shown {
+  fn text(self) -> Text {
+    match self {
+      :given(id) => id
+      :position(number) => "#{number}"
+    }
+  }
+}
+
+// What could be made of one report.
+pub type Finding = crash(Diagnosis) | unreadable(Text)
+
+pub data Diagnosis { release: Release, reason: Text, stack: List<Call> }
+
+pub fn Finding.release(self) -> Release? {
+  if self is :crash(crash) { crash.release } else { none }
+}
+
+pub data Member { id: ReportId, release: Release? }
+
+// `example` is the first report that was listed from the group's oldest build.
+pub type Group {
+  pub readonly cause: Cause?,
+  pub readonly example: Finding,
+  pub readonly members: List<Member>,
+}
+  // A group's first build is the oldest build among its reports.
+  claim any member in @members { member.release == @example.release() }
+  claim every member in @members {
+    if member.release is some(release) {
+      @example.release() is some(first) and first.build <= release.build
+    }
+  }
+
+pub fn Group.first_release(self) -> Release? { @example.release() }
+
+fn Group.add(edit self, id: ReportId, take finding: Finding) {
+  claim @members == old @members + [Member { id, release: (old finding).release() }]
+
+  release = finding.release()
+  is_oldest =
+    release is some(added) and not (@first_release() is some(first) and first.build <= added.build)
+  @members.push(Member { id, release })
+  if is_oldest { @example = finding }
+}
+
+// A report that can't be compared with others gets a group to itself.
+type GroupKey = shared(Cause) | alone(ReportId)
+
+fn key_of(id: ReportId, finding: Finding) -> GroupKey {
+  if finding is :crash(crash) and causes.of(crash.reason, crash.stack) is some(cause) {
+    :shared(cause)
+  } else {
+    :alone(id)
+  }
+}
+
+pub type Tally { groups: Map<GroupKey, Group> = Map(), pub readonly counted: Set<ReportId> = Set() }
+  // Every report is counted in exactly one group.
+  claim every id: ReportId {
+    times_counted(@groups.values(), id) == if @counted.has(id) { 1 } else { 0 }
+  }
+
+pub spec fn times_counted(groups: [Group], id: ReportId) -> Int {
+  groups.sum(group => group.members.count(member => member.id == id))
+}
+
+pub fn Tally.new() -> Tally { Tally {} }
+
+// A report that's already counted is ignored. Pages overlap when new crashes arrive between them.
+pub fn Tally.add(edit self, id: ReportId, finding: Finding) {
+  claim every other: ReportId {
+    @counted.has(other) == (other == id or (old @counted).has(other))
+  }
+
+  claim if not (old @counted).has(id) {
+    @groups.get(key_of(id, finding)) is some(group)
+      and group.members.has(Member { id, release: finding.release() })
+  }
+
+  if not @counted.add(id) { return }
+  key = key_of(id, finding)
+  if edit @groups.get(key) is some(group) { return group.add(id, finding) }
+
+  cause: Cause? = if key is :shared(found) { found } else { none }
+  members: List<Member> = [Member { id, release: finding.release() }]
+  @groups[key] = Group { cause, example: finding, members }
+}
+
+// The largest group comes first. Of two the same size, it's the one that began in the newer build.
+pub fn Tally.ranked(self) -> List<Group> {
+  claim every id: ReportId {
+    times_counted(result, id) == if @counted.has(id) { 1 } else { 0 }
+  }
+
+  claim every i in 1..result.size { result[i - 1].members.size >= result[i].members.size }
+
+  var ranked = @groups.values()
+  ranked.sort_with((a, b) => weight(a) > weight(b))
+  ranked
+}
+
+fn weight(group: Group) -> (Int, Int) {
+  (group.members.size, group.first_release()?.build else Int.min_value())
+}
