@@ -1,0 +1,62 @@
+const rest = `"app":{"build":1,"version":"1.0"},"reason":"SIGSEGV","images":[],"frames":["0x10"]`
+
+fn report(id: Str) -> Text { `{"id":"` + id + `",` + rest + "\}" }
+
+fn page(reports: [Str], next: Str = "null") -> web.SendResult {
+  web.reply(200, `{"crashes":[` + reports.join(",") + `],"next":` + next + "\}")
+}
+
+// Returns the IDs that were listed, with a ! after each report that couldn't be read.
+fn listed(edit http: web.FakeHttp) -> Text {
+  var ids = List<Text>()
+  with Http = edit http {
+    each_page(service.client("https://crashes.example", none, 5s), reports => {
+      for each in reports {
+        ids.push("{each.id}{if each.content is :crash(_) { "" } else { "!" }}")
+      }
+    })
+  }
+
+  ids.join(" ")
+}
+
+test "it follows the cursors to the end, even past an empty page" {
+  var http = web.FakeHttp {
+    replies: [
+      page([report("a"), report("b")], `"x&y=/.."`),
+      page([], `"z"`),
+      page([report("c")], each("null", `""`)),
+    ],
+  }
+
+  expect listed(edit http) == "a b c"
+  expect http.sent[1].url == "https://crashes.example/crashes?cursor=x%26y%3D%2F.."
+}
+
+test "a damaged report is kept, and so are its neighbors" {
+  var http = web.FakeHttp {
+    replies: [
+      page([report("a").replace("0x10", "oops"), "null"], `"2"`),
+      page([report(""), report("b")]),
+    ],
+  }
+
+  expect listed(edit http) == "a! #2! #3! b"
+}
+
+test "a page that fails is asked for again" {
+  var http = web.FakeHttp { replies: [web.reply(each(429, 500, 503)), page([report("a")])] }
+  expect listed(edit http) == "a"
+}
+
+test "a page that can't be had isn't taken for the end" {
+  bad = each(web.reply(404), web.reply(200, "<html>"), web.reply(200, `{"error":"busy"}`))
+  var http = web.FakeHttp { replies: [page([report("a")], `"2"`), bad] }
+  expect listed(edit http) fails error.Error { .. }
+}
+
+test "pages that go round in a circle are refused" {
+  var http = web.FakeHttp { replies: [page([], `"1"`), page([], `"2"`), page([], `"1"`)] }
+  expect listed(edit http) fails error.Error { .. }
+  expect http.sent.size == 3
+}
