@@ -1,6 +1,6 @@
 // Turns a crash's addresses into frames that can be compared with those of other crashes.
 import ./ids { BuildId }
-import ./reports { Crash, Image }
+import ./reports { Crash }
 import ./symbols { Table }
 
 pub data Library { name: Text, is_system: Bool }
@@ -39,11 +39,6 @@ pub fn Tables.new() -> Tables { Tables {} }
 
 pub fn Tables.add(edit self, take table: Table) { @by_build[table.build] = table }
 
-// A library's folder differs from one device to the next, so it's left out.
-fn library_of(image: Image) -> Library {
-  Library { name: image.name.split('/').last() else "", is_system: image.system }
-}
-
 // Says whether one of the crash's frames was in this function, according to the table of the very
 // build that was loaded at that address.
 spec fn Tables.vouch_for(self, name: Str, crash: Crash, frame: Int) -> Bool {
@@ -65,7 +60,7 @@ fn Tables.expand(self, crash: Crash, frame: Size) -> List<Frame> {
   }
 
   location = crash.locate(frame) else return [:unknown]
-  library = library_of(location.image)
+  library = Library { name: location.image.file_name(), is_system: location.image.system }
   build = location.image.build() else return [:unidentified(library)]
   names = if @by_build.get(build) is some(table) { table.functions_at(location.offset) } else { [] }
   if names.is_empty() { return [:unnamed(library, build, location.offset)] }

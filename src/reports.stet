@@ -27,6 +27,9 @@ pub data Image is Json {
 // One library with no usable ID, among hundreds, shouldn't spoil a whole report.
 pub fn Image.build(self) -> BuildId? { BuildId.read(try @build_id) }
 
+// A library's folder differs from one device to the next, so it's left out.
+pub fn Image.file_name(self) -> Str { @name.cut_last('/').1 else @name }
+
 // A place in a library, which is the same wherever the library was loaded.
 pub data Location { image: read Image, offset: u64 }
 
@@ -64,11 +67,12 @@ pub fn Crash.locate(self, frame: Size) -> Location? {
 }
 
 // The builds whose tables this crash needs, which are few of the libraries that were loaded.
-pub fn Crash.builds_on_stack(self) -> Set<BuildId> {
-  var builds = Set<BuildId>()
+// Each comes with its library's name.
+pub fn Crash.builds_on_stack(self) -> Map<BuildId, Text> {
+  var builds = Map<BuildId, Text>()
   for frame in 0..@frames.size {
     location = @locate(frame) else continue
-    if location.image.build() is some(build) { builds.add(build) }
+    if location.image.build() is some(build) { builds[build] = location.image.file_name() }
   }
 
   builds
