@@ -42,6 +42,12 @@ pub type Group {
 
 pub fn Group.first_release(self) -> Release? { @example.release() }
 
+pub fn Group.example_id(self) -> ReportId {
+  first = @first_release()
+  member = @members.first_where(each => each.release == first) else panic("the example is a member")
+  member.id
+}
+
 fn Group.add(edit self, id: ReportId, take finding: Finding) {
   claim @members == old @members + [Member { id, release: (old finding).release() }]
 

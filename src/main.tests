@@ -1,0 +1,94 @@
+// These tests run the real main against two fake servers, on a simulated network and clock.
+import server/scenarios {
+  Behavior, CommandResult, Peers, checkpoint, run_command, set_peer, set_peer_behavior,
+}
+import ./fake_servers { Servers, report_json, server_settings, table_json }
+import ./reports { Crash, Release, crash, image }
+import ./symbols { symbol }
+
+with scenarios
+with Peers = shop()
+
+fn shop_crash(id: Str, build: Int, load_address: u64, offsets: [u64]) -> Text {
+  // Each of these crashes ends in the system's `abort`.
+  var addresses: List<u64> = [0x9008]
+  addresses.extend(offsets.map(offset => load_address + offset))
+  crashed = crash([image("Shop", "a{build}", load_address), image("libc", "c1", 0x9000)], addresses)
+  report_json(id, Crash {
+    ..crashed,
+    app: Release { build, version: "1.{build}" },
+    reason: "SIGABRT",
+  })
+}
+
+// Build 2 moved every function and inlined `round`. Build 3 has no table.
+fn shop() -> Servers {
+  var servers = Servers {}
+  servers.tables["c1"] = table_json("c1", 0, [symbol("abort", 0, 0x10)])
+  servers.tables["a1"] = table_json("a1", 0, [
+    symbol("round", 0, 0x10),
+    symbol("total", 0x10, 0x20),
+    symbol("sync", 0x20, 0x30),
+    symbol("pay", 0x30, 0x40),
+  ])
+  servers.tables["a2"] = table_json("a2", 0x400, [
+    symbol("pay", 0x400, 0x410),
+    symbol("total", 0x420, 0x440),
+    symbol("round", 0x424, 0x428, depth: 1),
+  ])
+  servers.reports = [
+    shop_crash("r1", 2, 0x1000, [0x28, 0x08]),
+    shop_crash("r2", 1, 0x2000, [0x28]),
+    shop_crash("r3", 1, 0x3000, [0x08, 0x18, 0x1c, 0x38]),
+    shop_crash("r4", 3, 0x4000, [0x08, 0x18, 0x38]),
+    shop_crash("r4", 3, 0x4000, [0x08, 0x18, 0x38]),
+    shop_crash("r5", 3, 0x5000, [0x08, 0x18, 0x38]),
+    shop_crash("r6", 2, 0x6000, [0x28, 0x08]),
+    `{"id":"r7"}`,
+  ]
+  servers
+}
+
+fn with_servers(scene: fn()) {
+  settings = server_settings()
+  scenarios.run(main, autostart: false, settings: settings.map(each => each[..]), scene)
+}
+
+const shop_output = """
+  7 reports in 4 groups
+
+  1. 3 reports, SIGABRT, first seen in 1.1 (build 1)
+     Report r3:
+       abort (libc)
+     * round (Shop)
+     * total (Shop) x2
+     * pay (Shop)
+
+  2. 2 reports, SIGABRT, first seen in 1.3 (build 3)
+     Report r4:
+     * abort (libc)
+     * Shop+0x7 (build ID a3)
+     * Shop+0x17 (build ID a3)
+     * Shop+0x37 (build ID a3)
+     Names are missing, so this crash may be in other groups too, and in older builds.
+
+  3. 1 report, SIGABRT, first seen in 1.1 (build 1)
+     Report r2:
+     * abort (libc)
+     * sync (Shop)
+
+  4. 1 report, unreadable
+     Report r7: "app": is needed
+
+  Missing symbol tables:
+    Shop (build ID a3): the symbol server doesn't have it
+
+  """
+
+test "it prints the groups, and asks for each table once" {
+  with_servers(() => {
+    since = checkpoint()
+    expect run_command("") == CommandResult { stdout: shop_output }
+    expect since.outgoing_calls("GET /symbols").size == 4
+  })
+}
