@@ -92,3 +92,96 @@ test "it prints the groups, and asks for each table once" {
     expect since.outgoing_calls("GET /symbols").size == 4
   })
 }
+
+test "an empty server is an empty list" with Peers = Servers {} {
+  with_servers(() => {
+    expect run_command("") == CommandResult { stdout: "0 reports in 0 groups\n" }
+  })
+}
+
+test "with no symbols at all, every report is still counted" {
+  with_servers(() => {
+    set_peer("symbols", each(:down, :stall, :drop, :status(500), :status(401)))
+    run = run_command("")
+    expect run.exit_code == 3
+      and run.stderr == "crashgroups: some symbol tables failed to load: 4\n"
+    expect run.stdout.starts_with("7 reports in 5 groups\n")
+  })
+}
+
+test "a server that sends one table for every build names only that build" {
+  with_servers(() => {
+    set_peer_behavior("symbols", Behavior { body: Peers.tables["a2"] })
+    run = run_command("")
+    expect run.exit_code == 3
+    expect run.stdout.count("(Shop)") == 3
+    expect run.stdout.contains("1. 2 reports, SIGABRT, first seen in 1.3")
+    expect run.stdout.contains("Shop (build ID a1): the server sent the table of a2")
+  })
+}
+
+test "if the crashes can't be listed, nothing is printed" {
+  with_servers(() => {
+    set_peer("crashes", each(:down, :stall, :drop, :status(500), :status(404)))
+    run = run_command("")
+    expect run.exit_code == 1 and run.stdout == ""
+    expect run.stderr.starts_with("crashgroups: can't list the crashes: ")
+  })
+}
+
+fn expect_honest(run: CommandResult) {
+  match run.exit_code {
+    0 => expect run.stdout == shop_output
+    1 | 137 => expect run.stdout == ""  // A simulation also kills the program, which gives 137.
+    else => expect run.exit_code == 3 and run.stdout.starts_with("7 reports in ")
+  }
+}
+
+test "whatever the network does, the list has every report or isn't printed" {
+  with_servers(() => expect_honest(simulate(() => run_command(""))))
+}
+
+type Percent = Int where 0 <= it <= 80
+
+test "the same holds of servers that often fail" (crashes: Percent, symbols: Percent) {
+  with_servers(() => {
+    set_peer("crashes", :flaky(crashes))
+    set_peer("symbols", :flaky(symbols))
+    expect_honest(run_command(""))
+  })
+}
+
+test "a slow server can be given longer" {
+  with_servers(() => {
+    set_peer("symbols", :slow(90s))
+    expect run_command("").exit_code == 3
+    expect run_command("--timeout 2m") == CommandResult { stdout: shop_output }
+    expect run_command("--timeout 0s").exit_code == 2
+  })
+}
+
+test "each token goes only to its own server" {
+  with_servers(() => {
+    since = checkpoint()
+    expect run_command("CRASH_TOKEN=token-one SYMBOL_TOKEN=token-two").exit_code == 0
+    for (path, own, other) in [("GET /crashes", "-one", "-two"), ("GET /symbols", "-two", "-one")] {
+      calls = since.outgoing_calls(path)
+      expect calls.size == 4
+      expect calls.all(call => call.contains("Bearer token{own}") and not call.contains(other))
+    }
+  })
+}
+
+test "a server's address is needed" {
+  scenarios.run(main, autostart: false, () => {
+    expect run_command("")
+      == CommandResult { exit_code: 2, stderr: "crashgroups: CRASH_URL isn't set\n" }
+  })
+}
+
+test "a report can't add lines or drive the terminal"
+    with Peers = Servers { reports: [shop_crash("x\n\u{1b}[2J", 1, 0, [])] } {
+  with_servers(() => {
+    expect run_command("").stdout.contains("Report x\u{fffd}\u{fffd}[2J:\n")
+  })
+}
