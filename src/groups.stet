@@ -1,5 +1,6 @@
 // Counts reports into groups, and ranks the groups.
 import ./causes { Cause }
+import ./frames { Frame }
 import ./recursion { Call }
 import ./reports { Release }
 
@@ -41,6 +42,8 @@ pub type Group {
   }
 
 pub fn Group.first_release(self) -> Release? { @example.release() }
+
+pub fn Group.shared_frames(self) -> Set<Frame> { Set.of(@cause?.frames else []) }
 
 pub fn Group.example_id(self) -> ReportId {
   first = @first_release()

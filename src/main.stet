@@ -1,4 +1,4 @@
-// crashgroups [--timeout DURATION]
+// crashgroups [--json] [--timeout DURATION]
 //
 // Prints a crash server's reports as a ranked list of groups. CRASH_URL and SYMBOL_URL say where
 // the two servers are, and CRASH_TOKEN and SYMBOL_TOKEN are their tokens, if they need any.
@@ -8,12 +8,14 @@ import error
 import io
 import settings
 import web
+import ./json_output
 import ./service
 import ./survey
 import ./text_output
 
 // Names the crashes at CRASH_URL from the symbol tables at SYMBOL_URL, and ranks them in groups.
 data Options is cli.Cli {
+  json: Bool,              // print JSON, which also lists each group's reports
   timeout: Timeout = 60s,  // the time limit for each try at a page or a table
 }
 
@@ -51,7 +53,8 @@ fn main() -> u8 {
     }
   }
 
-  io.write_stdout(text_output.render(found)) catch e {
+  output = if options.json { json_output.render(found) } else { text_output.render(found) }
+  io.write_stdout(output) catch e {
     return io.report(no_list, "crashgroups: output was lost: {e}")
   }
 

@@ -1,4 +1,5 @@
 // These tests run the real main against two fake servers, on a simulated network and clock.
+import json
 import server/scenarios {
   Behavior, CommandResult, Peers, checkpoint, run_command, set_peer, set_peer_behavior,
 }
@@ -183,5 +184,24 @@ test "a report can't add lines or drive the terminal"
     with Peers = Servers { reports: [shop_crash("x\n\u{1b}[2J", 1, 0, [])] } {
   with_servers(() => {
     expect run_command("").stdout.contains("Report x\u{fffd}\u{fffd}[2J:\n")
+  })
+}
+
+test "--json has the same groups, with their reports" {
+  with_servers(() => {
+    document = json.parse(run_command("--json").stdout)
+    expect document.at("report_count").int() == 7
+    listed = document.at("groups")
+    expect listed.list(f: group => group.at("reports").json()).join("")
+      == `["r1","r3","r6"]["r4","r5"]["r2"]["r7"]`
+    expect listed.item(0).at("first_seen").json() == `{"build":1,"version":"1.1"}`
+    expect listed.item(0).at("stack").item(2).json()
+      == `{"library":"Shop","function":"total","times":2,"shared":true}`
+    expect listed.item(1).at("stack").item(1).json()
+      == `{"library":"Shop","build_id":"a3","offset":"0x7","times":1,"shared":true}`
+    expect listed.item(3).json()
+      == `{"count":1,"unreadable":"\"app\": is needed","reports":["r7"],"example":"r7","stack":[]}`
+    expect document.at("missing_tables").json()
+      == `[{"library":"Shop","build_id":"a3","problem":"the symbol server doesn't have it"}]`
   })
 }

@@ -33,7 +33,7 @@ fn group_lines(rank: Int, group: Group) -> List<Text> {
         "{heading}, {crash.reason}, first seen in {release.version} (build {release.build})",
         "   Report {group.example_id()}:",
       ]
-      shared = Set.of(group.cause?.frames else [])
+      shared = group.shared_frames()
       for call in crash.stack { lines.push(call_line(call, shared.has(call.frame))) }
       if caution(group.cause) is some(text) { lines.push("   {text}") }
       lines

@@ -1,0 +1,73 @@
+// Writes a survey for another program to read. Unlike the text, it lists each group's reports.
+import json { Json }
+import ./groups { Group }
+import ./ids { Address, BuildId }
+import ./recursion { Call }
+import ./reports { Release }
+import ./survey { Survey }
+
+pub data Document is Json {
+  report_count: Int,
+  groups: List<GroupEntry>,
+  missing_tables: List<TableEntry>,
+}
+
+pub data GroupEntry is Json {
+  count: Int,
+  reason: Text? = none,
+  first_seen: Release? = none,
+  unreadable: Text? = none,
+  reports: List<Text>,
+  example: Text,
+  stack: List<FrameEntry> = [],
+}
+
+pub data FrameEntry is Json {
+  library: Text? = none,
+  function: Text? = none,
+  build_id: BuildId? = none,
+  offset: Address? = none,
+  times: Int,
+  shared: Bool,
+}
+
+pub data TableEntry is Json { library: Text, build_id: BuildId, problem: Text }
+
+pub fn render(found: Survey) -> Text {
+  missing_tables = found.missing_tables.map(missing => {
+    TableEntry { library: missing.library, build_id: missing.build, problem: "{missing.problem}" }
+  })
+
+  entries = found.groups.map(group => group_entry(group))
+  json.encode(Document { report_count: found.report_count, groups: entries, missing_tables }) + "\n"
+}
+
+fn group_entry(group: Group) -> GroupEntry {
+  entry = GroupEntry {
+    count: group.members.size,
+    first_seen: group.first_release(),
+    reports: group.members.map(member => "{member.id}"),
+    example: "{group.example_id()}",
+  }
+
+  match group.example {
+    :unreadable(why) => GroupEntry { ..entry, unreadable: why }
+    :crash(crash) => {
+      shared = group.shared_frames()
+      stack = crash.stack.map(call => frame_entry(call, shared.has(call.frame)))
+      GroupEntry { ..entry, reason: crash.reason, stack }
+    }
+  }
+}
+
+fn frame_entry(call: Call, shared: Bool) -> FrameEntry {
+  entry = FrameEntry { times: call.times, shared }
+  match call.frame {
+    :named(library, function) => FrameEntry { ..entry, library: library.name, function }
+    :unnamed(library, build_id, value) => {
+      FrameEntry { ..entry, library: library.name, build_id, offset: Address { value } }
+    }
+    :unidentified(library) => FrameEntry { ..entry, library: library.name }
+    :unknown => entry
+  }
+}
