@@ -24,11 +24,15 @@ pub fn of(reason: Str, stack: [Call]) -> Cause? {
     }
   }
 
-  claim if stack.any(call => call.frame.is_app()) {
-    result is some(cause) and cause.frames.any(frame => frame.is_app())
-  } else if result is some(cause) {
-    stack.size >= 3 and cause.frames == stack.map(call => call.frame)
+  claim if result is some(cause) {
+    if stack.any(call => call.frame.is_app()) {
+      cause.frames.any(frame => frame.is_app())
+    } else {
+      stack.size >= 3 and cause.frames == stack.map(call => call.frame)
+    }
   }
+
+  claim if stack.size >= 3 and stack.all(call => call.frame is not :unknown) { result is not none }
 
   if reason == stack_overflow {
     // The stack runs out at any point in the cycle, so the order and the last few calls are chance.
@@ -40,17 +44,22 @@ pub fn of(reason: Str, stack: [Call]) -> Cause? {
 
   frames = stack.map(call => call.frame)
   first_in_app = frames.find_where(frame => frame.is_app()) else {
-    if frames.count(frame => frame.is_located()) < frames_compared { return none }
+    if frames.size < frames_compared or has_unknown_caller(frames) { return none }
     return Cause { reason, frames }
   }
 
   innermost = copy frames.filter(frame => frame.is_app()).first_items(frames_compared)
-  if may_only_start_thread(frames[first_in_app..]) {
-    Cause { reason, frames: frames[..first_in_app] + innermost }
-  } else {
-    Cause { reason, frames: innermost }
+  if not may_only_start_thread(frames[first_in_app..]) {
+    return Cause { reason, frames: innermost }
   }
+
+  if has_unknown_caller(frames[..first_in_app]) { return none }
+  Cause { reason, frames: frames[..first_in_app] + innermost }
 }
+
+// An unknown caller could be different code in each crash. If it's the first frame that's unknown,
+// the crash was a jump to a bad address, and its callers still identify it.
+fn has_unknown_caller(frames: [Frame]) -> Bool { frames.find(Frame.unknown) is some(at) and at > 0 }
 
 // Every crash in the system's event loop has the same few app frames at the bottom: those that
 // started the loop. They say nothing of the cause, so the system's frames have to match as well.

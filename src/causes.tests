@@ -19,6 +19,11 @@ test "the same ending in the system isn't a shared cause" {
   expect not are_grouped("", "")
 }
 
+test "nor is it when the caller is unknown" {
+  stack = each("_kill _raise _abort ?", "_kill _raise _abort ? _loop main")
+  expect not are_grouped(stack, stack)
+}
+
 test "nor is the code that started the event loop" {
   start = each("main", "run_app start_app main", "run_thread _start")
   expect not are_grouped("_send _draw _loop {start}", "_send _timer _loop {start}")
@@ -27,7 +32,7 @@ test "nor is the code that started the event loop" {
 
 test "nor is that code when it has no names" {
   start = [u64(1), 2, 3].map(offset => {
-    Frame.unnamed(Library { name: "App", is_system: false }, build_id("a1"), offset)
+    Frame.unnamed(Library { name: "App", is_system: false }, :library_build(build_id("a1")), offset)
   })
 
   expect of("SIGSEGV", collapse(stack_of("_send _draw _loop") + start))
@@ -64,4 +69,9 @@ test "a stack overflow is grouped by its cycle, wherever the stack ran out" {
 
 test "any other crash in a cycle keeps its place" {
   expect not are_grouped("a b a b main", "b a b a main")
+}
+
+test "a jump to nowhere is grouped by its callers" {
+  stack = each("? _gpu _draw _start", "? upload _start")
+  expect are_grouped(stack, stack)
 }

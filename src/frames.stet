@@ -7,25 +7,26 @@ pub data Library { name: Text, is_system: Bool }
 
 // No case holds a raw address, since that changes with each launch.
 pub type Frame =
-  | named(Library, Text)            // a function, which is the same in every build
-  | unnamed(Library, BuildId, u64)  // an offset, which only means something in that build
-  | unidentified(Library)           // somewhere in a library that has no build ID
-  | unknown                         // in no library
+  | named(Library, Text)          // a function, which is the same in every build
+  | unnamed(Library, Scope, u64)  // an offset in the library
+  | unknown                       // in no library
 
-// Says whether this is a known place in the app's own code, or in a library that it ships.
+// An offset only means something within one build. That's the app's if the library has no ID.
+pub type Scope = library_build(BuildId) | app_build(Int)
+
+// Says whether this is in the app's own code, or in a library that it ships.
 pub fn Frame.is_app(self) -> Bool {
   self is :named(library, _) | :unnamed(library, _, _) and not library.is_system
 }
-
-// Says whether another frame that equals this one has to be the same code.
-pub fn Frame.is_located(self) -> Bool { self is :named(_, _) | :unnamed(_, _, _) }
 
 pub Frame is Shown {
   fn text(self) -> Text {
     match self {
       :named(library, function) => "{function} ({library.name})"
-      :unnamed(library, build, offset) => "{library.name}+0x{offset.hex(1)} (build ID {build})"
-      :unidentified(library) => "? ({library.name}, which has no build ID)"
+      :unnamed(library, scope, offset) => {
+        id = if scope is :library_build(build) { "build ID {build}" } else { "no build ID" }
+        "{library.name}+0x{offset.hex(1)} ({id})"
+      }
       :unknown => "?"
     }
   }
@@ -61,9 +62,13 @@ fn Tables.expand(self, crash: Crash, frame: Size) -> List<Frame> {
 
   location = crash.locate(frame) else return [:unknown]
   library = Library { name: location.image.file_name(), is_system: location.image.system }
-  build = location.image.build() else return [:unidentified(library)]
+  build = location.image.build()
+    else return [:unnamed(library, :app_build(crash.app.build), location.offset)]
   names = if @by_build.get(build) is some(table) { table.functions_at(location.offset) } else { [] }
-  if names.is_empty() { return [:unnamed(library, build, location.offset)] }
+  if names.is_empty() {
+    return [:unnamed(library, :library_build(build), location.offset)]
+  }
+
   names.reversed().map(name => Frame.named(library, name))
 }
 

@@ -44,12 +44,13 @@ test "a call that ends a function is named for that function" {
 }
 
 test "a build with no table doesn't borrow one from a library of the same name" {
-  expect named("a3", 0x7000, [0x10]) == [Frame.unnamed(app, build_id("a3"), 0x10)]
-  expect named("", 0x7000, [0x10]) == [Frame.unidentified(app)]
+  expect named("a3", 0x7000, [0x10]) == [Frame.unnamed(app, :library_build(build_id("a3")), 0x10)]
+  expect named("", 0x7000, [0x10]) == [Frame.unnamed(app, :app_build(1), 0x10)]
 }
 
 test "an address outside every function or library keeps its frame" {
-  expect named("a1", 0x7000, [0x50, 0x500]) == [Frame.unnamed(app, build_id("a1"), 0x50), :unknown]
+  expect named("a1", 0x7000, [0x50, 0x500])
+    == [Frame.unnamed(app, :library_build(build_id("a1")), 0x50), :unknown]
 }
 
 test "a library is the same in any folder" {

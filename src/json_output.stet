@@ -64,10 +64,10 @@ fn frame_entry(call: Call, shared: Bool) -> FrameEntry {
   entry = FrameEntry { times: call.times, shared }
   match call.frame {
     :named(library, function) => FrameEntry { ..entry, library: library.name, function }
-    :unnamed(library, build_id, value) => {
+    :unnamed(library, scope, value) => {
+      build_id: BuildId? = if scope is :library_build(build) { build } else { none }
       FrameEntry { ..entry, library: library.name, build_id, offset: Address { value } }
     }
-    :unidentified(library) => FrameEntry { ..entry, library: library.name }
     :unknown => entry
   }
 }

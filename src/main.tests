@@ -4,7 +4,7 @@ import server/scenarios {
   Behavior, CommandResult, Peers, checkpoint, run_command, set_peer, set_peer_behavior,
 }
 import ./fake_servers { Servers, report_json, server_settings, table_json }
-import ./reports { Crash, Release, crash, image }
+import ./reports { Crash, Image, Release, crash, image }
 import ./symbols { symbol }
 
 with scenarios
@@ -203,5 +203,57 @@ test "--json has the same groups, with their reports" {
       == `{"count":1,"unreadable":"\"app\": is needed","reports":["r7"],"example":"r7","stack":[]}`
     expect document.at("missing_tables").json()
       == `[{"library":"Shop","build_id":"a3","problem":"the symbol server doesn't have it"}]`
+  })
+}
+
+fn odd_crashes() -> Servers {
+  images: List<Image> = [image("Ads", "", 0x1000), image("libc", "c1", 0x9000)]
+  var servers = shop()
+  servers.tables["c1"] =
+    table_json("c1", 0, [symbol("abort", 0, 16), symbol("draw", 16, 32), symbol("start", 32, 48)])
+  servers.reports = [
+    report_json("ads1", crash(images, [0x9008, 0x1011, 0x9028])),
+    report_json("ads2", crash(images, [0x9008, 0x1021, 0x9028])),
+    report_json("system", crash(images, [0x9008, 0x9018, 0x9028])),
+    report_json("lost", crash(images, [0x9008, 0x5000])),
+  ]
+  servers
+}
+
+const odd_output = """
+  4 reports in 4 groups
+
+  1. 1 report, SIGSEGV, first seen in 1.0 (build 1)
+     Report ads1:
+     * abort (libc)
+     * Ads+0x10 (no build ID)
+       start (libc)
+     Names are missing, so this crash may be in other groups too, and in older builds.
+
+  2. 1 report, SIGSEGV, first seen in 1.0 (build 1)
+     Report ads2:
+     * abort (libc)
+     * Ads+0x20 (no build ID)
+       start (libc)
+     Names are missing, so this crash may be in other groups too, and in older builds.
+
+  3. 1 report, SIGSEGV, first seen in 1.0 (build 1)
+     Report system:
+     * abort (libc)
+     * draw (libc)
+     * start (libc)
+     None of the app's code is on this stack, so these crashes may have several causes.
+
+  4. 1 report, SIGSEGV, first seen in 1.0 (build 1)
+     Report lost:
+       abort (libc)
+       ?
+     This stack says too little to be compared with others.
+
+  """
+
+test "a group that's in doubt says why" with Peers = odd_crashes() {
+  with_servers(() => {
+    expect run_command("") == CommandResult { stdout: odd_output }
   })
 }

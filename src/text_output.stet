@@ -52,5 +52,9 @@ fn caution(cause: Cause?) -> Str? {
     return "Names are missing, so this crash may be in other groups too, and in older builds."
   }
 
+  if not found.frames.any(frame => frame.is_app()) {
+    return "None of the app's code is on this stack, so these crashes may have several causes."
+  }
+
   none
 }
