@@ -6,6 +6,9 @@
   functions of the app. Where a stack says too little for that, the program splits and doesn't merge.
 - **Is a group's first build the oldest one, or the one that reported first?** Here it's the lowest
   build number, since that's where to look for the change that caused it.
+- **Should crashes with none of the app's code be grouped at all?** Here they are if their whole stacks
+  match, so that a common driver crash ranks high, and the group carries a caution. Stacks that were
+  cut off inside the same three system functions would look alike too.
 
 ## Rules that must always hold
 1. An address is never named from another build's table.
@@ -16,3 +19,22 @@
 5. Every report is counted in exactly one group, including those whose symbols couldn't be fetched.
 6. A group's first build is the oldest build among its reports.
 7. I'm never shown a ranking of only some of the reports.
+
+## Other rules
+- A report is its ID. If an ID is listed again, only its first listing counts.
+- A report with no ID is unreadable, and is shown by its position in the list, as in `#12`.
+- Of two groups the same size, the one that began in the newer build comes first, and then the one
+  that was listed first. Unreadable reports come last.
+- A group's stack is that of the first report listed from its oldest build.
+- The app's frames "may only have started the thread" if no other frame lies between them, and they
+  are fewer than three, or include `main` or a frame with no name.
+- Where the system's frames have to match, a caller at an unknown address puts the report by itself.
+- An address in no library, or in two, is shown as `?`. One between functions keeps its offset.
+- The offset shown for a return address is one less, so that it's inside the call.
+- A library is known by its file name, without its folder. If its build ID is missing, all zeros or
+  not hexadecimal, it gets no names, and its offsets only match within one build of the app.
+- Functions with exactly the same range take the name that sorts first. Any other overlap at one
+  depth, a backward range or another build's ID gets the whole table refused.
+- A call is tried up to four times, and redirects aren't followed. A table that still fails isn't
+  asked for again in that run. Nothing is kept between runs.
+- A page or a table may be up to 1 GiB. A cursor that comes round again ends the run with exit code 1.

@@ -1,6 +1,7 @@
 """Runs the command against a few crashes of a made-up app: python3 demo/run.py PROGRAM [OPTIONS]"""
 import sys
 
+sys.dont_write_bytecode = True
 from servers import image, run_against, symbol
 
 # Each build lays its functions out differently. In 2.4, Price.round was inlined into Cart.total.
