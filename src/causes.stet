@@ -32,7 +32,9 @@ pub fn of(reason: Str, stack: [Call]) -> Cause? {
     }
   }
 
-  claim if stack.size >= 3 and stack.all(call => call.frame is not :unknown) { result is not none }
+  claim if stack.size >= 3 and stack.all(call => call.frame is not :unknown_caller) {
+    result is not none
+  }
 
   if reason == stack_overflow {
     // The stack runs out at any point in the cycle, so the order and the last few calls are chance.
@@ -59,7 +61,7 @@ pub fn of(reason: Str, stack: [Call]) -> Cause? {
 
 // An unknown caller could be different code in each crash. If it's the first frame that's unknown,
 // the crash was a jump to a bad address, and its callers still identify it.
-fn has_unknown_caller(frames: [Frame]) -> Bool { frames.find(Frame.unknown) is some(at) and at > 0 }
+fn has_unknown_caller(frames: [Frame]) -> Bool { frames.has(Frame.unknown_caller) }
 
 // Every crash in the system's event loop has the same few app frames at the bottom: those that
 // started the loop. They say nothing of the cause, so the system's frames have to match as well.

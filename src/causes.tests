@@ -24,6 +24,11 @@ test "nor is it when the caller is unknown" {
   expect not are_grouped(stack, stack)
 }
 
+test "an unknown first frame doesn't hide an unknown caller" {
+  stack = each("? ? _raise _abort _start", "? _raise _abort ? _loop main", "? ? upload _start")
+  expect cause_of(stack) is none
+}
+
 test "nor is the code that started the event loop" {
   start = each("main", "run_app start_app main", "run_thread _start")
   expect not are_grouped("_send _draw _loop {start}", "_send _timer _loop {start}")
@@ -72,6 +77,6 @@ test "any other crash in a cycle keeps its place" {
 }
 
 test "a jump to nowhere is grouped by its callers" {
-  stack = each("? _gpu _draw _start", "? upload _start")
+  stack = each("? _gpu _draw _start", "? upload _start", "? upload _start ?")
   expect are_grouped(stack, stack)
 }

@@ -5,11 +5,13 @@ import ./symbols { Table }
 
 pub data Library { name: Text, is_system: Bool }
 
-// No case holds a raw address, since that changes with each launch.
+// No case holds a raw address, since that changes with each launch. The two unknown cases differ so
+// that collapsing recursion doesn't take an unknown caller for a repeat of the first frame.
 pub type Frame =
   | named(Library, Text)          // a function, which is the same in every build
   | unnamed(Library, Scope, u64)  // an offset in the library
-  | unknown                       // in no library
+  | unknown_site                  // where it crashed, if that's in no library
+  | unknown_caller                // a return address in no library
 
 // An offset only means something within one build. That's the app's if the library has no ID.
 pub type Scope = library_build(BuildId) | app_build(Int)
@@ -27,7 +29,7 @@ pub Frame is Shown {
         id = if scope is :library_build(build) { "build ID {build}" } else { "no build ID" }
         "{library.name}+0x{offset.hex(1)} ({id})"
       }
-      :unknown => "?"
+      :unknown_site | :unknown_caller => "?"
     }
   }
 }
@@ -60,7 +62,8 @@ fn Tables.expand(self, crash: Crash, frame: Size) -> List<Frame> {
     if each is :named(_, name) { @vouch_for(name, crash, frame) }
   }
 
-  location = crash.locate(frame) else return [:unknown]
+  location =
+    crash.locate(frame) else return [if frame == 0 { :unknown_site } else { :unknown_caller }]
   library = Library { name: location.image.file_name(), is_system: location.image.system }
   build = location.image.build()
     else return [:unnamed(library, :app_build(crash.app.build), location.offset)]

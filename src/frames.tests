@@ -4,8 +4,13 @@ import ./symbols { symbol }
 
 // A function whose name starts with an underscore is the system's, and "?" is an unknown frame.
 pub fn stack_of(names: Str) -> List<Frame> {
-  names.words().map(name => {
-    if name == "?" { return Frame.unknown }
+  words = names.words().list()
+  List.filled_by(words.size, at => {
+    name = words[at]
+    if name == "?" {
+      return if at == 0 { Frame.unknown_site } else { Frame.unknown_caller }
+    }
+
     is_system = name.starts_with("_")
     Frame.named(Library { name: if is_system { "libc" } else { "App" }, is_system }, name)
   })
@@ -50,7 +55,8 @@ test "a build with no table doesn't borrow one from a library of the same name" 
 
 test "an address outside every function or library keeps its frame" {
   expect named("a1", 0x7000, [0x50, 0x500])
-    == [Frame.unnamed(app, :library_build(build_id("a1")), 0x50), :unknown]
+    == [Frame.unnamed(app, :library_build(build_id("a1")), 0x50), :unknown_caller]
+  expect named("a1", 0x7000, [0x500, 0x600]) == [Frame.unknown_site, :unknown_caller]
 }
 
 test "a library is the same in any folder" {

@@ -68,6 +68,6 @@ fn frame_entry(call: Call, shared: Bool) -> FrameEntry {
       build_id: BuildId? = if scope is :library_build(build) { build } else { none }
       FrameEntry { ..entry, library: library.name, build_id, offset: Address { value } }
     }
-    :unknown => entry
+    :unknown_site | :unknown_caller => entry
   }
 }

@@ -216,12 +216,14 @@ fn odd_crashes() -> Servers {
     report_json("ads2", crash(images, [0x9008, 0x1021, 0x9028])),
     report_json("system", crash(images, [0x9008, 0x9018, 0x9028])),
     report_json("lost", crash(images, [0x9008, 0x5000])),
+    report_json("jump1", crash(images, [0x5000, 0x9008, 0x6000, 0x9028])),
+    report_json("jump2", crash(images, [0x5000, 0x9008, 0x7000, 0x9028])),
   ]
   servers
 }
 
 const odd_output = """
-  4 reports in 4 groups
+  6 reports in 6 groups
 
   1. 1 report, SIGSEGV, first seen in 1.0 (build 1)
      Report ads1:
@@ -248,6 +250,22 @@ const odd_output = """
      Report lost:
        abort (libc)
        ?
+     This stack says too little to be compared with others.
+
+  5. 1 report, SIGSEGV, first seen in 1.0 (build 1)
+     Report jump1:
+       ?
+       abort (libc)
+       ?
+       start (libc)
+     This stack says too little to be compared with others.
+
+  6. 1 report, SIGSEGV, first seen in 1.0 (build 1)
+     Report jump2:
+       ?
+       abort (libc)
+       ?
+       start (libc)
      This stack says too little to be compared with others.
 
   """
