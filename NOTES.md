@@ -26,8 +26,9 @@
 - Of two groups the same size, the one that began in the newer build comes first, and then the one
   that was listed first. Unreadable reports come last.
 - A group's stack is that of the first report listed from its oldest build.
-- The app's frames "may only have started the thread" if no other frame lies between them, and they
-  are fewer than three, or include `main` or a frame with no name.
+- The app's frames "may only have started the thread" if no other frame lies between the innermost
+  of them and `main`. The same goes if no other frame lies between any of them, and they are fewer
+  than three or include a frame with no name.
 - Where the system's frames have to match, a caller at an unknown address among them puts the report
   by itself, even if the address that crashed is unknown too.
 - An address in no library, or in two, is shown as `?`. One between functions keeps its offset.

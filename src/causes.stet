@@ -68,8 +68,12 @@ fn has_unknown_caller(frames: [Frame]) -> Bool { frames.has(Frame.unknown_caller
 // `frames` begins with the app's innermost.
 fn may_only_start_thread(frames: [Frame]) -> Bool {
   run = frames[..frames.find_where(frame => not frame.is_app()) else frames.size]
+
+  // The system may have called `main` from the app's own entry point, which isn't a callback.
+  if run.any(frame => frame is :named(_, "main")) { return true }
+
   was_called_back = frames[run.size..].any(frame => frame.is_app())
-  may_be_main = run.any(frame => frame is :named(_, "main") | :unnamed(_, _, _))
+  may_be_main = run.any(frame => frame is :unnamed(_, _, _))
   not was_called_back and (run.size < frames_compared or may_be_main)
 }
 

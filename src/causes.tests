@@ -35,6 +35,12 @@ test "nor is the code that started the event loop" {
   expect are_grouped("_send _draw _loop {start}", "_send _draw _loop {start}")
 }
 
+test "nor is main, whatever called it" {
+  start = each("main _libc_start entry", "run_app start_app main _libc_start entry", "main ? entry")
+  expect not are_grouped("_abort _draw _loop {start}", "_abort _timer _loop {start}")
+  expect are_grouped("_abort _draw _loop {start}", "_abort _draw _loop {start}")
+}
+
 test "nor is that code when it has no names" {
   start = [u64(1), 2, 3].map(offset => {
     Frame.unnamed(Library { name: "App", is_system: false }, :library_build(build_id("a1")), offset)
