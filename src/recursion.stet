@@ -4,14 +4,25 @@ import ./frames { Frame }
 // A frame, and how many times it was on the stack.
 pub data Call { frame: Frame, times: Int }
 
+// The frames in the order that they first appear, from the inside out.
+pub spec fn first_appearances(stack: [Frame]) -> [Frame] {
+  claim every frame: Frame { result.has(frame) == stack.has(frame) }
+
+  outermost = stack.last() else return []
+  inner = stack[..stack.size - 1]
+  first_appearances(inner) + if inner.has(outermost) { [] } else { [outermost] }
+}
+
 // Keeps each frame once, at its innermost place. That covers a function that calls itself, several
 // that call each other, and a walk of a tree, which has no regular pattern.
 pub fn collapse(stack: [Frame]) -> List<Call> {
+  claim result.map(call => call.frame) == first_appearances(stack)
   claim every frame in stack { result.count(call => call.frame == frame) == 1 }
   claim every call in result { 1 <= call.times == stack.count(frame => frame == call.frame) }
 
   var times = Map<Frame, Int>()
   for at, frame in stack {
+    invariant times.keys() == first_appearances(stack[..at])
     invariant every seen in stack[..at] { times.has(seen) }
     invariant every seen, count in times { 1 <= count == stack[..at].count(each => each == seen) }
 
@@ -19,4 +30,17 @@ pub fn collapse(stack: [Frame]) -> List<Call> {
   }
 
   times.map((frame, count) => Call { frame, times: count })
+}
+
+// Calling frames that are already on the stack doesn't change the order, however many times that's
+// done and in whatever pattern. `inner` and `outer` are the frames on each side of those calls.
+pub proof fn repeats_are_ignored(inner: [Frame], repeats: [Frame], outer: [Frame]) {
+  require every frame in repeats { inner.has(frame) }
+  claim first_appearances(inner + repeats + outer) == first_appearances(inner + outer)
+
+  if not outer.is_empty() {
+    repeats_are_ignored(inner, repeats, outer[..outer.size - 1])
+  } else if not repeats.is_empty() {
+    repeats_are_ignored(inner, repeats[..repeats.size - 1], outer)
+  }
 }
