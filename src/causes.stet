@@ -10,6 +10,38 @@ const stack_overflow = "stack_overflow"
 
 pub data Cause { reason: Text, frames: List<Frame>, is_cycle: Bool = false }
 
+spec fn recurs_in_app(stack: [Call], frame: Frame) -> Bool {
+  frame.is_app() and any call in stack { call.frame == frame and call.times > 1 }
+}
+
+spec fn overflows_in_app(reason: Str, stack: [Call]) -> Bool {
+  reason == "stack_overflow" and any call in stack { call.frame.is_app() and call.times > 1 }
+}
+
+// The frames above the app's innermost, or the whole stack if none of it is the app's.
+spec fn above_app(frames: [Frame]) -> [Frame] {
+  frames[..frames.find_where(frame => frame.is_app()) else frames.size]
+}
+
+// The rest of the stack, from the app's innermost frame outward.
+spec fn from_app_on(frames: [Frame]) -> [Frame] { frames[above_app(frames).size..] }
+
+spec fn is_app_through(frames: [Frame], last: Int) -> Bool {
+  every at, frame in frames { at > last or frame.is_app() }
+}
+
+// NOTES.md's "may only have started the thread", for frames that begin with the app's innermost.
+spec fn says_too_little(frames: [Frame]) -> Bool {
+  opaque
+  reaches_main = any at, frame in frames {
+    frame is :named(_, "main") and is_app_through(frames, at)
+  }
+
+  is_unbroken = every at, frame in frames { not frame.is_app() or is_app_through(frames, at) }
+  lacks_a_name = any frame in frames { frame.is_app() and frame is :unnamed(_, _, _) }
+  reaches_main or (is_unbroken and (frames.count(frame => frame.is_app()) < 3 or lacks_a_name))
+}
+
 // Returns none if the stack says too little to be compared with any other.
 pub fn of(reason: Str, stack: [Call]) -> Cause? {
   claim if result is some(cause) { cause.reason == reason }
@@ -36,6 +68,28 @@ pub fn of(reason: Str, stack: [Call]) -> Cause? {
     result is not none
   }
 
+  // An overflow's cause is the app's frames that recur, and nothing else is such a cause.
+  claim (result is some(cause) and cause.is_cycle) == overflows_in_app(reason, stack)
+  claim if result is some(cause) and cause.is_cycle {
+    every frame: Frame { cause.frames.has(frame) == recurs_in_app(stack, frame) }
+  }
+
+  // Any other cause is the app's three innermost frames. Where those say too little, the frames
+  // above them are part of it too, and an unknown caller among them leaves the crash by itself.
+  spec whole = stack.map(call => call.frame)
+  spec from_app = whole.filter(frame => frame.is_app()).first_items(3)
+  spec from_system = if from_app.is_empty() or says_too_little(from_app_on(whole)) {
+    above_app(whole)
+  } else {
+    []
+  }
+
+  claim if result is some(cause) and not cause.is_cycle { cause.frames == from_system + from_app }
+  claim if not overflows_in_app(reason, stack) {
+    (result is none)
+      == (from_system.has(Frame.unknown_caller) or (from_app.is_empty() and stack.size < 3))
+  }
+
   if reason == stack_overflow {
     // The stack runs out at any point in the cycle, so the order and the last few calls are chance.
     cycle = stack.filter(call => call.times > 1 and call.frame.is_app()).map(call => call.frame)
@@ -56,6 +110,9 @@ pub fn of(reason: Str, stack: [Call]) -> Cause? {
   }
 
   if has_unknown_caller(frames[..first_in_app]) { return none }
+  proof filter_join(frames[..first_in_app], innermost, frame => frame.is_app())
+  proof filter_none(frames[..first_in_app], frame => frame.is_app())
+  proof filter_all(innermost, frame => frame.is_app())
   Cause { reason, frames: frames[..first_in_app] + innermost }
 }
 
@@ -67,6 +124,8 @@ fn has_unknown_caller(frames: [Frame]) -> Bool { frames.has(Frame.unknown_caller
 // started the loop. They say nothing of the cause, so the system's frames have to match as well.
 // `frames` begins with the app's innermost.
 fn may_only_start_thread(frames: [Frame]) -> Bool {
+  claim result == says_too_little(frames)
+
   run = frames[..frames.find_where(frame => not frame.is_app()) else frames.size]
 
   // The system may have called `main` from the app's own entry point, which isn't a callback.

@@ -18,6 +18,12 @@ pub type Scope = library_build(BuildId) | app_build(Int)
 
 // Says whether this is in the app's own code, or in a library that it ships.
 pub fn Frame.is_app(self) -> Bool {
+  // The claims about causes rest on this function, so it has a claim of its own.
+  claim match self {
+    :named(library, _) | :unnamed(library, _, _) => result != library.is_system
+    :unknown_site | :unknown_caller => not result
+  }
+
   self is :named(library, _) | :unnamed(library, _, _) and not library.is_system
 }
 
