@@ -1,4 +1,6 @@
 // Decides which part of a crash stands for its cause. Crashes with equal causes form a group.
+part causes_rules
+
 import ./frames { Frame }
 import ./recursion { Call }
 
@@ -134,14 +136,4 @@ fn may_only_start_thread(frames: [Frame]) -> Bool {
   was_called_back = frames[run.size..].any(frame => frame.is_app())
   may_be_main = run.any(frame => frame is :unnamed(_, _, _))
   not was_called_back and (run.size < frames_compared or may_be_main)
-}
-
-// Crashes aren't grouped merely because they end in the same system function. They share some of
-// the app's code, or else their whole stacks are the same, and are at least three frames deep.
-pub proof fn same_ending_is_not_enough(reason_a: Str, a: [Call], reason_b: Str, b: [Call]) {
-  claim if of(reason_a, a) is some(cause) and of(reason_b, b) == cause {
-    (any x in a {
-      x.frame.is_app() and any y in b { y.frame == x.frame }
-    }) or (a.size >= 3 and a.map(call => call.frame) == b.map(call => call.frame))
-  }
 }

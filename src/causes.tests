@@ -86,3 +86,23 @@ test "a jump to nowhere is grouped by its callers" {
   stack = each("? _gpu _draw _start", "? upload _start", "? upload _start ?")
   expect are_grouped(stack, stack)
 }
+
+type Name = a | b | c | d
+type Cycle = List<Name> where it.size > 0
+
+// The proof shows that the frames are the same. This also checks that they're put in one order.
+test "every overflow in a cycle has the same cause" (cycle: Cycle, start: u8, rounds: u8) {
+  names = cycle.map(each => each.name)
+  at = start % names.size
+  round = (names[at..] + names[..at]).join(" ") + " "
+  expect are_grouped(
+    (names + names).join(" "),
+    each("", "? ", "_alloc log ") + round.repeat(2 + rounds % 4) + each("", "tap _loop main"),
+    "stack_overflow",
+  )
+}
+
+test "an overflow in which none of the app recurs is grouped like any other crash" {
+  stack = each("_fit _size _fit _size tap _loop main", "_fit _size _fit _size _loop main")
+  expect cause_of(stack, "stack_overflow")?.frames == cause_of(stack)?.frames
+}

@@ -44,3 +44,11 @@ pub proof fn repeats_are_ignored(inner: [Frame], repeats: [Frame], outer: [Frame
     repeats_are_ignored(inner, repeats[..repeats.size - 1], outer)
   }
 }
+
+// The frames further out never come before, or between, the `count` innermost.
+pub proof fn inner_frames_come_first(stack: [Frame], count: Int) {
+  require 0 <= count <= stack.size
+  claim first_appearances(stack[..count]).is_prefix_of(first_appearances(stack))
+
+  if count < stack.size { inner_frames_come_first(stack[..stack.size - 1], count) }
+}
