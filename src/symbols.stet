@@ -46,17 +46,48 @@ pub BadRange is Shown {
   }
 }
 
+// Says whether two symbols both claim an address at one depth, and differ in their ranges.
+spec fn clash(a: Symbol, b: Symbol) -> Bool {
+  a.depth == b.depth
+    and max(a.start.value, b.start.value) < min(a.end.value, b.end.value)
+    and (a.start != b.start or a.end != b.end)
+}
+
+// Says whether the symbols contradict neither themselves nor each other.
+pub spec fn is_consistent(symbols: [Symbol]) -> Bool {
+  every a in symbols {
+    a.start.value <= a.end.value and every b in symbols { not clash(a, b) }
+  }
+}
+
+// Says whether `kept` has this symbol's range, under its name or one that sorts before it.
+spec fn has_range_of(kept: [Symbol], sent: Symbol) -> Bool {
+  any symbol in kept {
+    (symbol.depth, symbol.start, symbol.end) == (sent.depth, sent.start, sent.end)
+      and symbol.name <= sent.name
+  }
+}
+
+// Says whether the table has nothing but these symbols, and all of their code.
+pub spec fn Table.is_made_of(self, sent: [Symbol]) -> Bool {
+  (every symbol in @symbols { sent.has(symbol) })
+    and every symbol in sent { symbol.start == symbol.end or has_range_of(@symbols, symbol) }
+}
+
 // The symbols may come in any order. A linker gives identical functions the same range, and then
 // the first name in alphabetical order is kept, so that every build makes the same choice.
 pub fn Table.new(build: BuildId, base: u64, take symbols: List<Symbol>) -> Table {
   claim if succeeds { result.build == build and result.base == base }
-  claim if succeeds {
-    every symbol in result.symbols { (old symbols).has(symbol) }
-  }
+  claim if succeeds { result.is_made_of(old symbols) }
+  claim succeeds == is_consistent(old symbols)
 
   symbols.sort_by(symbol => (symbol.depth, symbol.start.value, symbol.name[..]))
   var kept = List<Symbol>()
-  for symbol in symbols {
+  for at, symbol in symbols {
+    invariant is_in_order(kept)
+    invariant every each in kept { symbols[..at].has(each) }
+    invariant every each in symbols[..at] { each.start == each.end or has_range_of(kept, each) }
+
     if symbol.end.value < symbol.start.value { fail BadRange.backward(symbol.start) }
     if symbol.end == symbol.start { continue }  // A label, which holds no code.
     if kept.last() is some(last) {
@@ -110,4 +141,24 @@ pub fn Table.functions_at(self, offset: u64) -> List<Text> {
   var names = List<Text>()
   while @symbol_at(names.size, address) is some(symbol) { names.push(symbol.name) }
   names
+}
+
+// A lookup gives what the server sent. Where one of its symbols covers the address, and so does one
+// at each depth outside it, that function is named, or one with the same code whose name sorts
+// first.
+pub proof fn lookup_finds_what_was_sent(table: Table, sent: [Symbol], offset: u64, wanted: Symbol) {
+  require table.is_made_of(sent) and sent.has(wanted)
+  require wanted.start.value <= table.base + offset < wanted.end.value
+  require every depth in 0..wanted.depth {
+    any outer in sent {
+      outer.depth == depth and outer.start.value <= table.base + offset < outer.end.value
+    }
+  }
+
+  claim table.functions_at(offset).get(wanted.depth) is some(name)
+    and name <= wanted.name
+    and any symbol in sent {
+      symbol.name == name
+        and (symbol.depth, symbol.start, symbol.end) == (wanted.depth, wanted.start, wanted.end)
+    }
 }
