@@ -1,6 +1,6 @@
 // Turns a crash's addresses into frames that can be compared with those of other crashes.
 import ./ids { BuildId }
-import ./reports { Crash }
+import ./reports { Crash, Image }
 import ./symbols { Table }
 
 pub data Library { name: Text, is_system: Bool }
@@ -46,7 +46,16 @@ pub type Tables { by_build: Map<BuildId, Table> = Map() }
 
 pub fn Tables.new() -> Tables { Tables {} }
 
-pub fn Tables.add(edit self, take table: Table) { @by_build[table.build] = table }
+pub spec fn Tables.of_build(self, build: BuildId) -> Table? { @by_build.get(build) }
+
+pub fn Tables.add(edit self, take table: Table) {
+  claim @of_build((old table).build) == old table
+  claim every other: BuildId {
+    other == (old table).build or @of_build(other) == (old self).of_build(other)
+  }
+
+  @by_build[table.build] = table
+}
 
 // Says whether one of the crash's frames was in this function, according to the table of the very
 // build that was loaded at that address.
@@ -60,12 +69,53 @@ spec fn Tables.vouch_for(self, name: Str, crash: Crash, frame: Int) -> Bool {
   }
 }
 
+spec fn is_library_of(library: Library, image: Image) -> Bool {
+  library.name == image.file_name() and library.is_system == image.system
+}
+
+// Says whether `found` is what to show for the code `offset` bytes into this image. If its build's
+// table has a function there, that's the last frame, and those inlined into it come before it,
+// deepest first. If not, it's one frame with no name, which is tied to the build.
+spec fn Tables.describe(self, found: [Frame], crash: Crash, image: Image, offset: Int) -> Bool {
+  if image.build() is some(build) and @of_build(build) is some(table) and table.reaches(0, offset) {
+    return not found.is_empty()
+      and not table.reaches(found.size, offset)
+      and every at, each in found {
+        each is :named(library, name)
+          and is_library_of(library, image)
+          and table.lists(name, found.size - 1 - at, offset)
+      }
+  }
+
+  scope: Scope = if image.build() is some(build) {
+    :library_build(build)
+  } else {
+    :app_build(crash.app.build)
+  }
+
+  found is [:unnamed(library, its_scope, its_offset)]
+    and is_library_of(library, image)
+    and its_scope == scope
+    and its_offset == offset
+}
+
 // One address is several frames if functions were inlined there. The innermost comes first.
 fn Tables.expand(self, crash: Crash, frame: Size) -> List<Frame> {
   require frame < crash.frames.size
   claim not result.is_empty()
   claim every each in result {
     if each is :named(_, name) { @vouch_for(name, crash, frame) }
+  }
+
+  spec address = crash.running_at(frame)
+  claim if crash.images.count(image => image.holds(address)) == 1 {
+    every image in crash.images {
+      if image.holds(address) {
+        @describe(result, crash, image, address - image.load_address.value)
+      }
+    }
+  } else {
+    result == [if frame == 0 { Frame.unknown_site } else { Frame.unknown_caller }]
   }
 
   location =
@@ -89,6 +139,9 @@ pub fn Tables.name_stack(self, crash: Crash) -> List<Frame> {
       any frame in 0..crash.frames.size { @vouch_for(name, crash, frame) }
     }
   }
+
+  // It's every address's frames, in the order of the addresses.
+  claim result == range_list(0, crash.frames.size).flat_map(frame => @expand(crash, frame))
 
   var stack = List<Frame>()
   for frame in 0..crash.frames.size { stack.append(@expand(crash, frame)) }

@@ -28,7 +28,12 @@ pub data Image is Json {
 pub fn Image.build(self) -> BuildId? { BuildId.read(try @build_id) }
 
 // A library's folder differs from one device to the next, so it's left out.
-pub fn Image.file_name(self) -> Str { @name.cut_last('/').1 else @name }
+pub fn Image.file_name(self) -> Str {
+  claim not result.has('/') and @name.ends_with(result)
+  claim result.size == @name.size or @name[@name.size - result.size - 1] == '/'
+
+  @name.cut_last('/').1 else @name
+}
 
 // A place in a library, which is the same wherever the library was loaded.
 pub data Location { image: read Image, offset: u64 }

@@ -127,6 +127,13 @@ pub spec fn Table.lists(self, name: Str, depth: Int, offset: Int) -> Bool {
   }
 }
 
+// Says whether it has any function there.
+pub spec fn Table.reaches(self, depth: Int, offset: Int) -> Bool {
+  any symbol in @symbols {
+    symbol.depth == depth and symbol.start.value <= @base + offset < symbol.end.value
+  }
+}
+
 // Returns the function that's `offset` bytes into the library, and then each that was inlined
 // there, from the outside in. An address between functions has none, and never gets the nearest.
 pub fn Table.functions_at(self, offset: u64) -> List<Text> {
