@@ -38,6 +38,13 @@ pub BuildId is FromText {
   misfit = "must be a build ID in hexadecimal"
 
   fn read(text: Str) -> BuildId? {
+    // No digit is lost, so two builds never come to share an ID.
+    spec plain = text.replace("-", "").lower_ascii()
+    claim if result is some(id) { id.digits == plain }
+    claim (result is not none)
+      == (plain.bytes.all(digit => digit is '0'..='9' | 'a'..='f')
+        and plain.bytes.any(digit => digit != '0'))
+
     digits = text.replace("-", "").lower_ascii()
     if not digits.bytes.all(digit => digit is '0'..='9' | 'a'..='f') { return none }
 

@@ -25,7 +25,11 @@ pub data Image is Json {
 }
 
 // One library with no usable ID, among hundreds, shouldn't spoil a whole report.
-pub fn Image.build(self) -> BuildId? { BuildId.read(try @build_id) }
+pub fn Image.build(self) -> BuildId? {
+  claim if @build_id is some(text) { result == BuildId.read(text) } else { result is none }
+
+  BuildId.read(try @build_id)
+}
 
 // A library's folder differs from one device to the next, so it's left out.
 pub fn Image.file_name(self) -> Str {
@@ -71,9 +75,18 @@ pub fn Crash.locate(self, frame: Size) -> Location? {
   found
 }
 
+// Says whether one of the frames is in a library with this build ID.
+pub spec fn Crash.needs(self, build: BuildId) -> Bool {
+  any frame in 0..@frames.size {
+    @locate(frame) is some(location) and location.image.build() == build
+  }
+}
+
 // The builds whose tables this crash needs, which are few of the libraries that were loaded.
 // Each comes with its library's name.
 pub fn Crash.builds_on_stack(self) -> Map<BuildId, Text> {
+  claim every build: BuildId { result.has(build) == @needs(build) }
+
   var builds = Map<BuildId, Text>()
   for frame in 0..@frames.size {
     location = @locate(frame) else continue

@@ -21,6 +21,14 @@ pub fn run(crash_api: web.Client, symbol_api: web.Client) -> Survey {
 }
 
 fn builds_needed(reports: [Report]) -> Map<BuildId, Text> {
+  claim every report in reports {
+    if report.content is :crash(crash) {
+      every build: BuildId {
+        if crash.needs(build) { result.has(build) }
+      }
+    }
+  }
+
   var builds = Map<BuildId, Text>()
   for report in reports {
     :crash(crash) = report.content else continue

@@ -34,6 +34,19 @@ type Answer = table(Table) | missing(Problem)
 fn fetch(api: web.Client, build: BuildId) -> Answer {
   claim if result is :table(table) { table.build == build }
 
+  // It's the table that the server sent, and only another build's or an unsound one is refused.
+  claim if result is :table(table) {
+    any service.get_json<SentTable>(_, _) returned sent {
+      sent.build_id == build
+        and table.base == sent.base_address.value
+        and table.is_made_of(sent.symbols)
+    }
+  }
+
+  claim every service.get_json<SentTable>(_, _) returned sent {
+    (result is :table(_)) == (sent.build_id == build and symbols.is_consistent(sent.symbols))
+  }
+
   sent = service.get_json<SentTable>(api, "/symbols/{build}") catch e {
     return :missing(
       if e.cause is :missing { :not_on_server } else { :failed(e.operator_message()) }
@@ -58,16 +71,47 @@ pub type Cache {
   pub readonly tables: Tables = Tables(),
   pub readonly missing: List<MissingTable> = [],
 }
+  // Each build that was asked for has its table, or else is listed as missing.
+  claim every build: BuildId {
+    @missing.count(each => each.build == build)
+        + (if @tables.of_build(build) is none { 0 } else { 1 })
+      == if @asked.has(build) { 1 } else { 0 }
+  }
+
+pub spec fn Cache.has_asked(self, build: BuildId) -> Bool { @asked.has(build) }
 
 pub fn Cache.new(take api: web.Client) -> Cache { Cache { api } }
 
 // Takes builds with their libraries' names. A build that failed isn't asked for again, since a
 // table that turned up halfway through a run would split that build's groups in two.
 pub fn Cache.load(edit self, builds: Map<BuildId, Text>) {
+  claim every build: BuildId {
+    @has_asked(build) == (builds.has(build) or (old self).has_asked(build))
+  }
+
+  claim every build in old @asked { @tables.of_build(build) == (old @tables).of_build(build) }
+
   wanted = builds.keys().filter(build => not @asked.has(build))
   @asked.extend(wanted)
   answers = tasks.map(wanted, max_tasks: calls_at_once, build => fetch(@api, build))
+  prove every i, answer in answers {
+    if answer is :table(table) { table.build == wanted[i] }
+  }
+
+  prove every build: BuildId {
+    wanted.count_of(build) == if builds.has(build) and not (old @asked).has(build) { 1 } else { 0 }
+  }
+
   for i, answer in take answers {
+    invariant every build: BuildId {
+      @missing.count(each => each.build == build)
+          + (if @tables.of_build(build) is none { 0 } else { 1 })
+          + wanted[i..].count_of(build)
+        == if @asked.has(build) { 1 } else { 0 }
+    }
+
+    invariant every build in old @asked { @tables.of_build(build) == (old @tables).of_build(build) }
+
     build = wanted[i]
     match take answer {
       :table(table) => @tables.add(table)
