@@ -22,7 +22,20 @@ pub type Finding = crash(Diagnosis) | unreadable(Text)
 pub data Diagnosis { release: Release, reason: Text, stack: List<Call> }
 
 pub fn Finding.release(self) -> Release? {
+  claim if self is :crash(crash) { result == crash.release } else { result is none }
+
   if self is :crash(crash) { crash.release } else { none }
+}
+
+// Returns none if the report can't be compared with others.
+pub fn Finding.cause(self) -> Cause? {
+  claim if self is :crash(crash) {
+    result == causes.of(crash.reason, crash.stack)
+  } else {
+    result is none
+  }
+
+  if self is :crash(crash) { causes.of(crash.reason, crash.stack) } else { none }
 }
 
 pub data Member { id: ReportId, release: Release? }
@@ -41,7 +54,14 @@ pub type Group {
     }
   }
 
-pub fn Group.first_release(self) -> Release? { @example.release() }
+pub fn Group.first_release(self) -> Release? {
+  claim any member in @members { member.release == result }
+  claim every member in @members {
+    if member.release is some(release) { result is some(first) and first.build <= release.build }
+  }
+
+  @example.release()
+}
 
 pub fn Group.shared_frames(self) -> Set<Frame> { Set.of(@cause?.frames else []) }
 
@@ -53,6 +73,7 @@ pub fn Group.example_id(self) -> ReportId {
 
 fn Group.add(edit self, id: ReportId, take finding: Finding) {
   claim @members == old @members + [Member { id, release: (old finding).release() }]
+  claim @cause == old @cause
 
   release = finding.release()
   is_oldest =
@@ -65,11 +86,7 @@ fn Group.add(edit self, id: ReportId, take finding: Finding) {
 type GroupKey = shared(Cause) | alone(ReportId)
 
 fn key_of(id: ReportId, finding: Finding) -> GroupKey {
-  if finding is :crash(crash) and causes.of(crash.reason, crash.stack) is some(cause) {
-    :shared(cause)
-  } else {
-    :alone(id)
-  }
+  if finding.cause() is some(cause) { :shared(cause) } else { :alone(id) }
 }
 
 pub type Tally { groups: Map<GroupKey, Group> = Map(), pub readonly counted: Set<ReportId> = Set() }
@@ -77,6 +94,22 @@ pub type Tally { groups: Map<GroupKey, Group> = Map(), pub readonly counted: Set
   claim every id: ReportId {
     times_counted(@groups.values(), id) == if @counted.has(id) { 1 } else { 0 }
   }
+  claim @counted.size == @groups.values().sum(group => group.members.size)
+  claim every key, group in @groups {
+    match key {
+      :shared(cause) => group.cause == cause
+      :alone(id) => group.cause is none and group.members.size == 1 and @counted.has(id)
+    }
+  }
+
+// Says whether the report is in a group with this cause, and is on record with this build.
+pub spec fn is_filed(groups: [Group], member: Member, cause: Cause?) -> Bool {
+  any group in groups { group.cause == cause and group.members.has(member) }
+}
+
+pub spec fn Tally.has_filed(self, member: Member, cause: Cause?) -> Bool {
+  is_filed(@groups.values(), member, cause)
+}
 
 pub spec fn times_counted(groups: [Group], id: ReportId) -> Int {
   groups.sum(group => group.members.count(member => member.id == id))
@@ -93,6 +126,19 @@ pub fn Tally.add(edit self, id: ReportId, finding: Finding) {
   claim if not (old @counted).has(id) {
     @groups.get(key_of(id, finding)) is some(group)
       and group.members.has(Member { id, release: finding.release() })
+  }
+
+  claim if (old @counted).has(id) {
+    identical(@groups, old @groups)
+  } else {
+    @has_filed(Member { id, release: finding.release() }, finding.cause())
+  }
+
+  // No earlier report is moved to another group, or to another build.
+  claim every member: Member {
+    every cause: Cause? {
+      if (old self).has_filed(member, cause) { @has_filed(member, cause) }
+    }
   }
 
   if not @counted.add(id) { return }
@@ -112,11 +158,34 @@ pub fn Tally.ranked(self) -> List<Group> {
 
   claim every i in 1..result.size { result[i - 1].members.size >= result[i].members.size }
 
+  claim result.sum(group => group.members.size) == @counted.size
+  claim every member: Member {
+    every cause: Cause? { is_filed(result, member, cause) == @has_filed(member, cause) }
+  }
+
+  // No cause has two groups, and a report with no cause shares its group with no other.
+  claim every j, group in result {
+    if group.cause is none {
+      group.members.size == 1
+    } else {
+      every i in 0..j { result[i].cause != group.cause }
+    }
+  }
+
+  // Among groups of one size, newer ones come first and unreadable ones last.
+  claim every i in 1..result.size {
+    if result[i - 1].members.size == result[i].members.size
+        and result[i].first_release() is some(later) {
+      result[i - 1].first_release() is some(earlier) and earlier.build >= later.build
+    }
+  }
+
   var ranked = @groups.values()
   ranked.sort_with((a, b) => weight(a) > weight(b))
   ranked
 }
 
-fn weight(group: Group) -> (Int, Int) {
-  (group.members.size, group.first_release()?.build else Int.min_value())
+fn weight(group: Group) -> (Int, Bool, Int) {
+  first = group.first_release()
+  (group.members.size, first is not none, first?.build else 0)
 }

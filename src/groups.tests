@@ -32,6 +32,11 @@ test "larger groups come first, and then newer ones" {
   ]) == "1.0:d,e 2.0:c 1.0:b ?:a"
 }
 
+test "an unreadable report comes after even the lowest build" {
+  lowest = Int.min_value()
+  expect ranking([("a", :unreadable("bad")), ("b", found(lowest, "pay"))]) == "{lowest}.0:b ?:a"
+}
+
 test "a report that's listed again is counted once" {
   expect ranking([("a", found(2, "pay")), ("a", found(1, each("pay", "sync")))]) == "2.0:a"
 }
