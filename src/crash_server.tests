@@ -9,12 +9,13 @@ fn page(reports: [Str], next: Str = "null") -> web.SendResult {
 // Returns the IDs that were listed, with a ! after each report that couldn't be read.
 fn listed(edit http: web.FakeHttp) -> Text {
   var ids = List<Text>()
+  var pages = Pages(service.client("https://crashes.example", none, 5s))
   with Http = edit http {
-    each_page(service.client("https://crashes.example", none, 5s), reports => {
-      for each in reports {
+    while not pages.is_done {
+      for each in pages.read_next() {
         ids.push("{each.id}{if each.content is :crash(_) { "" } else { "!" }}")
       }
-    })
+    }
   }
 
   ids.join(" ")

@@ -38,6 +38,16 @@ fn symbol_client(timeout: Duration) -> web.Client {
 }
 
 fn main() -> u8 {
+  // A list is only printed once the survey has read every page.
+  claim before io.write_stdout(output) {
+    any survey.run(_, _) returned found {
+      output == json_output.render(found) or output == text_output.render(found)
+    }
+  }
+
+  claim never uses Stdout except [io.write_stdout, cli.read, cli.report]
+  claim after survey.run(_, _) returned _ { io.write_stdout called }
+
   options = cli.read<Options>("crashgroups") catch e { return cli.report(e) }
   (crash_api, symbol_api) = (
     crash_client(options.timeout),
