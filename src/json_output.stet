@@ -34,15 +34,34 @@ pub data FrameEntry is Json {
 pub data TableEntry is Json { library: Text, build_id: BuildId, problem: Text }
 
 pub fn render(found: Survey) -> Text {
+  claim json.means(result, document(found))
+
+  json.encode(document(found)) + "\n"
+}
+
+// Says whether the entry has the group's count, reports and first build.
+spec fn carries(entry: GroupEntry, group: Group) -> Bool {
+  entry.count == group.members.size
+    and entry.first_seen == group.first_release()
+    and entry.reports.size == group.members.size
+    and every i, member in group.members { entry.reports[i] == "{member.id}" }
+}
+
+fn document(found: Survey) -> Document {
+  claim result.report_count == found.report_count and result.groups.size == found.groups.size
+  claim every i, group in found.groups { carries(result.groups[i], group) }
+
   missing_tables = found.missing_tables.map(missing => {
     TableEntry { library: missing.library, build_id: missing.build, problem: "{missing.problem}" }
   })
 
   entries = found.groups.map(group => group_entry(group))
-  json.encode(Document { report_count: found.report_count, groups: entries, missing_tables }) + "\n"
+  Document { report_count: found.report_count, groups: entries, missing_tables }
 }
 
 fn group_entry(group: Group) -> GroupEntry {
+  claim carries(result, group)
+
   entry = GroupEntry {
     count: group.members.size,
     first_seen: group.first_release(),
