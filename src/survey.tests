@@ -11,10 +11,13 @@ type Function = pay | total | walk | main | entry | abort | raise | alloc | run_
 
 fn Function.is_in_app(self) -> Bool { Int(self) < 5 }
 
-type Calls = List<Function> where it.size <= 5 and it.all(each => each is :pay | :total | :walk)
+// These have types of their own, since few drawn lists of Functions would pass a `where` on them.
+type AppCall = pay | total | walk
+type LastCall = abort | raise | alloc | stray
+type Calls = List<AppCall> where it.size <= 5
+type Ending = List<LastCall> where it.size <= 3
 
-type Ending = List<Function>
-  where it.size <= 3 and it.all(each => each is :abort | :raise | :alloc | :stray)
+fn function_named(name: Str) -> Function { Function.from_name(name) else panic("not a function") }
 
 // The app's calls come from the event loop that `main` started, or from a thread of their own.
 type Thread = main | main_above_entry | worker
@@ -34,8 +37,11 @@ type Rounds = Int where 0 <= it <= 2
 data Crashed { bug: Bug, incident: Incident }
 
 fn Crashed.functions(self) -> List<Function> {
-  var all = copy @incident.ending[..]
-  for _ in 0..=@incident.extra_rounds { all.extend(@bug.calls) }
+  var all = @incident.ending.map(call => function_named(call.name))
+  for _ in 0..=@incident.extra_rounds {
+    all.extend(@bug.calls.map(call => function_named(call.name)))
+  }
+
   match @bug.thread {
     :main => all.extend([:run_loop, :main])
     :main_above_entry => all.extend([:run_loop, :main, :start, :entry])
