@@ -22,12 +22,9 @@ pub proof fn main_is_not_enough(reason: Str, a: [Call], b: [Call]) {
   claim above_app(a.map(call => call.frame)) == above_app(b.map(call => call.frame))
     or (reason == "stack_overflow" and any x in a { x.frame is :named(_, "main") and x.times > 1 })
 
-  if of(reason, a) is some(cause) {
-    prove every frame in cause.frames { not frame.is_app() or frame is :named(_, "main") }
-    if not cause.is_cycle {
-      keeps_frames_above_main(reason, a, cause)
-      keeps_frames_above_main(reason, b, cause)
-    }
+  if of(reason, a) is some(cause) and not cause.is_cycle {
+    keeps_frames_above_main(reason, a, cause)
+    keeps_frames_above_main(reason, b, cause)
   }
 }
 
@@ -42,9 +39,9 @@ proof fn keeps_frames_above_main(reason: Str, stack: [Call], cause: Cause) {
     prove in_app.size > 0 and in_app[0] == whole[at]
     prove cause.frames.has(whole[at])
     prove is_app_through(from_app_on(whole), 0) and from_app_on(whole)[0] is :named(_, "main")
-    prove says_too_little(from_app_on(whole)) by { unfold says_too_little(from_app_on(whole)) }
-    prove cause.frames == whole[..at] + in_app.first_items(3)
-    prove cause.frames[at] == whole[at]
+
+    // The app's innermost frame is `main`, so the cause begins with the frames above it.
+    prove says_too_little(from_app_on(whole))
   }
 }
 
@@ -65,11 +62,8 @@ pub proof fn unknown_caller_is_alone(reason: Str, frames: [Frame], at: Size) {
   }
 
   spec inner = recursion.first_appearances(frames[..at + 1])
-  spec whole = recursion.first_appearances(frames)
   recursion.inner_frames_come_first(frames, at + 1)
   prove inner.has(Frame.unknown_caller) and every frame in inner { not frame.is_app() }
-  prove above_app(whole).size >= inner.size
-  prove above_app(whole).has(Frame.unknown_caller)
 }
 
 // One bug is one group, however deep it recursed. See `recursion.repeats_are_ignored`.

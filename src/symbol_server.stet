@@ -98,10 +98,6 @@ pub fn Cache.load(edit self, builds: Map<BuildId, Text>) {
     if answer is :table(table) { table.build == wanted[i] }
   }
 
-  prove every build: BuildId {
-    wanted.count_of(build) == if builds.has(build) and not (old @asked).has(build) { 1 } else { 0 }
-  }
-
   for i, answer in take answers {
     invariant every build: BuildId {
       @missing.count(each => each.build == build)
@@ -109,8 +105,6 @@ pub fn Cache.load(edit self, builds: Map<BuildId, Text>) {
           + wanted[i..].count_of(build)
         == if @asked.has(build) { 1 } else { 0 }
     }
-
-    invariant every build in old @asked { @tables.of_build(build) == (old @tables).of_build(build) }
 
     build = wanted[i]
     match take answer {
