@@ -9,6 +9,12 @@
 - **Should crashes with none of the app's code be grouped at all?** Here they are if their whole stacks
   match, so that a common driver crash ranks high, and the group carries a caution. Stacks that were
   cut off inside the same three system functions would look alike too.
+- **Is every app function that recurs part of an overflow's cause?** Here it is, even one that's only
+  on the stack twice, outside the cycle. That can split one bug, or merge two overflows in the
+  system's code. An overflow with no such function can be split by where the stack ran out.
+- **Can `main` be recognized with no table?** Not if the system called it from the app's own entry
+  point, since that looks like a callback. That build's crashes in the event loop then share a group,
+  which says that its names are missing.
 
 ## Rules that must always hold
 1. An address is never named from another build's table.
@@ -38,6 +44,7 @@
   not hexadecimal, it gets no names, and its offsets only match within one build of the app.
 - Functions with exactly the same range take the name that sorts first. Any other overlap at one
   depth, a backward range or another build's ID gets the whole table refused.
+- An inlined function is only named if the table has a function at each depth outside it.
 - A call is tried up to four times, and redirects aren't followed. A table that still fails isn't
   asked for again in that run. Nothing is kept between runs.
 - A page or a table may be up to 1 GiB. A cursor that comes round again ends the run with exit code 1.

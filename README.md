@@ -65,7 +65,7 @@ place. Crashes then share a group if they have the same `reason` and:
 | The stack | What has to match |
 |-|-|
 | Usually | The three innermost frames of the app, by library and function |
-| A `stack_overflow` | The app's functions that recur, in any order |
+| A `stack_overflow` | The app's functions that recur, in any order. If none do, the other rows apply |
 | The app's frames may only have started the thread, as `main` does | Those, and the system's frames above them |
 | None of the app's frames | The whole stack, which has to have at least three frames |
 
@@ -95,18 +95,23 @@ A range leaves out its `end`. A function at `depth` 1 was inlined into the one a
 Names are compared exactly, so they should be the qualified names from the source.
 
 ## What's proved, and what's only tested
-Proved:
-- A function's name only comes from a table with the build ID of the library that was loaded at that
-  address, and from a range that covers the address once it's corrected for loading.
-- A lookup in a table finds the function at an address and each one that's inlined there.
-- Collapsing recursion keeps each frame exactly once, with the number of times that it occurred.
-- Two crashes get the same cause only if they share a frame of the app, or if their whole collapsed
-  stacks are the same and have at least three frames.
-- Each report on a page is counted, and each ID that's counted is in exactly one ranked group.
-- A group's first build is the lowest among its reports, and no group ranks below a smaller one.
+The numbers are those of the rules in NOTES.md.
 
-Only tested: paging, retries, reading the JSON and its build IDs, fetching the tables that are needed
-and using them, telling the app's frames from the system's, that one bug stays in one group across
-builds, and the output. The tests include failing servers, a model that compiles known stacks to
-addresses, and a run on 100,000 reports. By hand, a million reports of 30 frames each took 18 s of
-processor time and 300 MB.
+| Rule | Proved | Only tested |
+|-|-|-|
+| 1. The right table | A name only comes from a table with the build ID of the library that was loaded at that address. A build ID keeps all of its digits. A table that says it's another build's is refused. | Reading the JSON and its addresses. |
+| 2. The right name | A table that can be read is refused only for another build's ID, a backward range or an overlap. Otherwise it keeps every range that holds code, and adds none. Each table that a page needs is loaded, or listed as missing, before that page is counted. An address, corrected for loading, gets the function that covers it and those inlined there, down to the first depth that has none. They're under their own library, innermost first, and in the order of the addresses. | The URL that's asked for, retries, and that a table which was accepted isn't then listed as missing. |
+| 3. No false merges | Which frames make up a cause, and when a report is by itself, as in the table above. Crashes share a cause only if they share a frame of the app, or a whole collapsed stack of three or more frames. If they share only `main`, the frames above it match too, unless `main` recurs in an overflow. Where the system's frames have to match, an unknown caller among them leaves the report by itself. | Reading which libraries are the system's. |
+| 4. No false splits | Collapsing keeps each frame once, with its count, in the order of its innermost place. Except in an overflow, calling the same frames again doesn't change a cause. Overflows in which the same frames of the app recur have the same frames as their cause. No cause has two groups. | That an overflow's frames are put in one order, so that those causes are equal. That one bug's addresses in several builds end up in one group. |
+| 5. Each report once | Each report on any page is in exactly one ranked group, and the total is the sum of the groups. Counting a page puts each new ID in the group of its cause, counts nothing else, and moves no earlier report. The JSON has each group's count and reports. | Reading a report's ID, and that a damaged report doesn't spoil its page. The text output. |
+| 6. The first build | A group's first build is the lowest among its reports, and the JSON has it. Larger groups rank first, then newer ones, and unreadable reports last. | The text output, which report is the example, and that other ties keep the order of the list. |
+| 7. No partial list | Paging starts at the first page and follows each cursor. A list is printed only after a page with no cursor, and never if a page failed. | That the cursor is put in the URL, that a damaged page is a failure, and the exit codes. |
+
+The proofs are about calls that return, so they don't rule out a panic or running out of memory. The
+stacks, cautions and missing tables in both outputs are only tested. Nothing can check that a table
+has the right build ID on it, or that a report marks the right libraries as the system's.
+
+The tests include failing servers, and two models on drawn input. One compiles known stacks to
+addresses, with inlining, system tables, overflows, unknown frames and overlapping pages. The other
+is a plain tally, which both outputs have to agree with. There's also a run on 100,000 reports. By
+hand, a million reports of 30 frames each took 18 s of processor time and 300 MB.
