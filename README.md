@@ -105,7 +105,7 @@ The numbers are those of the rules in NOTES.md.
 | 4. No false splits | Collapsing keeps each frame once, with its count, in the order of its innermost place. Except in an overflow, calling the same frames again doesn't change a cause. Overflows in which the same frames of the app recur have the same frames as their cause. No cause has two groups. | That an overflow's frames are put in one order, so that those causes are equal. That one bug's addresses in several builds end up in one group. |
 | 5. Each report once | Each report on any page is in exactly one ranked group, and the total is the sum of the groups. Counting a page puts each new ID in the group of its cause, counts nothing else, and moves no earlier report. The JSON has each group's count and reports. | Reading a report's ID, and that a damaged report doesn't spoil its page. The text output. |
 | 6. The first build | A group's first build is the lowest among its reports, and the JSON has it. Larger groups rank first, then newer ones, and unreadable reports last. | The text output, which report is the example, and that other ties keep the order of the list. |
-| 7. No partial list | Paging starts at the first page and follows each cursor. A list is printed only after a page with no cursor, and never if a page failed. | That the cursor is put in the URL, that a damaged page is a failure, and the exit codes. |
+| 7. No partial list | Paging starts at the first page and follows each cursor. A list is printed only after a page with no cursor, and never if a page failed. | That good servers do get a list printed, that the cursor is put in the URL, that a damaged page is a failure, and the exit codes. |
 
 The proofs are about calls that return, so they don't rule out a panic or running out of memory. The
 stacks, cautions and missing tables in both outputs are only tested. Nothing can check that a table
