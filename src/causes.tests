@@ -41,13 +41,27 @@ test "nor is main, whatever called it" {
   expect are_grouped("_abort _draw _loop {start}", "_abort _draw _loop {start}")
 }
 
-test "nor is that code when it has no names" {
-  start = [u64(1), 2, 3].map(offset => {
-    Frame.unnamed(Library { name: "App", is_system: false }, :library_build(build_id("a1")), offset)
+// The stack as it is when the app's table lacks the functions in `lost`.
+fn cause_without(lost: Str, names: Str) -> Cause? {
+  stack = stack_of(names).map(frame => {
+    :named(library, name) = frame else return frame
+    offset = lost.words().list().find(name) else return frame
+    Frame.unnamed(library, :library_build(build_id("a1")), u64(offset))
   })
 
-  expect of("SIGSEGV", collapse(stack_of("_send _draw _loop") + start))
-    != of("SIGSEGV", collapse(stack_of("_send _timer _loop") + start))
+  of("SIGSEGV", collapse(stack))
+}
+
+test "nor is that code when it has no names" {
+  start = each("run_app start_app main", "main _libc_start entry", "run_app main _libc_start entry")
+  lost = each("run_app start_app main entry", "main")
+  expect cause_without(lost, "_send _draw _loop {start}")
+    != cause_without(lost, "_send _timer _loop {start}")
+}
+
+test "a frame with no name isn't taken for main if main is further out" {
+  expect cause_without("ads", "_copy total pay tap ads _loop main")
+    == cause_of("_move total pay tap _loop main")
 }
 
 test "nor is the app's own way of giving up" {
