@@ -45,6 +45,21 @@ proof fn keeps_frames_above_main(reason: Str, stack: [Call], cause: Cause) {
   }
 }
 
+// With no table, any frame of the app could be `main`. So unless the app recursed until it
+// overflowed, the frames above it are compared whatever the rest of the stack looks like.
+pub proof fn nameless_frames_are_not_enough(reason: Str, stack: [Call]) {
+  require every call in stack { not call.frame.is_app() or call.frame is :unnamed(_, _, _) }
+  claim if of(reason, stack) is some(cause) and not cause.is_cycle {
+    above_app(cause.frames) == above_app(stack.map(call => call.frame))
+  }
+
+  spec whole = stack.map(call => call.frame)
+  if whole.any(frame => frame.is_app()) {
+    prove is_app_through(from_app_on(whole), 0) and from_app_on(whole)[0] is :unnamed(_, _, _)
+    prove says_too_little(from_app_on(whole))
+  }
+}
+
 // Two unknown callers could be different code, so no crashes are grouped for sharing one.
 pub proof fn unknown_callers_never_match(reason: Str, stack: [Call]) {
   claim if of(reason, stack) is some(cause) { not cause.frames.has(Frame.unknown_caller) }

@@ -151,12 +151,11 @@ fn Crashed.shared(self) -> List<Text>? {
   innermost = copy distinct(in_app).first_items(3)
   has_names = has_table(@incident.build)
   system_counts = match @bug.thread {
-    :main => @bug.calls.is_empty()
-    :main_above_entry => @bug.calls.is_empty() and has_names  // Unnamed, it looks like a callback.
-    :worker => innermost.size < 3 or not has_names
+    :main | :main_above_entry => @bug.calls.is_empty()
+    :worker => innermost.size < 3
   }
 
-  if not system_counts { return innermost }
+  if has_names and not system_counts { return innermost }
   above = distinct(labels[..labels.find_where(label => label.contains("App")) else labels.size])
   if above.has("?") or (innermost.is_empty() and above.size < 3) { return none }
   above + innermost
