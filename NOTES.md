@@ -12,9 +12,6 @@
 - **Is every app function that recurs part of an overflow's cause?** Here it is, even one that's only
   on the stack twice, outside the cycle. That can split one bug, or merge two overflows in the
   system's code. An overflow with no such function can be split by where the stack ran out.
-- **Can `main` be recognized with no table?** Not if the system called it from the app's own entry
-  point, since that looks like a callback. That build's crashes in the event loop then share a group,
-  which says that its names are missing.
 
 ## Rules that must always hold
 1. An address is never named from another build's table.
@@ -32,9 +29,9 @@
 - Of two groups the same size, the one that began in the newer build comes first, and then the one
   that was listed first. Unreadable reports come last.
 - A group's stack is that of the first report listed from its oldest build.
-- The app's frames "may only have started the thread" if no other frame lies between the innermost
-  of them and `main`. The same goes if no other frame lies between any of them, and they are fewer
-  than three or include a frame with no name.
+- The app's frames "may only have started the thread" if no other frame of the collapsed stack lies
+  between the innermost of them and `main`. If none of them is named `main`, any with no name counts
+  as `main`. The same goes if they are fewer than three and no other frame lies between them.
 - Where the system's frames have to match, a caller at an unknown address among them puts the report
   by itself, even if the address that crashed is unknown too.
 - An address in no library, or in two, is shown as `?`. One between functions keeps its offset.

@@ -27,7 +27,7 @@ with a `*` on the frames that the whole group shares:
 
     3. 1 report, SIGABRT, first seen in 2.5 (build 250)
        Report r7:
-         abort (libsystem)
+       * abort (libsystem)
        * Shop+0x3f (build ID a250)
        * Shop+0x23f (build ID a250)
          run_loop (libsystem)
@@ -66,7 +66,7 @@ place. Crashes then share a group if they have the same `reason` and:
 |-|-|
 | Usually | The three innermost frames of the app, by library and function |
 | A `stack_overflow` | The app's functions that recur, in any order. If none do, the other rows apply |
-| The app's frames may only have started the thread, as `main` does | Those, and the system's frames above them |
+| The app's frames may only have started the thread, as `main` does. A frame with no name could be `main` | Those, and the system's frames above them |
 | None of the app's frames | The whole stack, which has to have at least three frames |
 
 A frame with no name only matches the same offset in the same build. A report that can't be read, or

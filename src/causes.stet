@@ -35,13 +35,14 @@ spec fn is_app_through(frames: [Frame], last: Int) -> Bool {
 // NOTES.md's "may only have started the thread", for frames that begin with the app's innermost.
 spec fn says_too_little(frames: [Frame]) -> Bool {
   opaque
-  reaches_main = any at, frame in frames {
-    frame is :named(_, "main") and is_app_through(frames, at)
+  has_main = any frame in frames { frame.is_app() and frame is :named(_, "main") }
+  may_reach_main = any at, frame in frames {
+    is_app_through(frames, at)
+      and (frame is :named(_, "main") or (frame is :unnamed(_, _, _) and not has_main))
   }
 
   is_unbroken = every at, frame in frames { not frame.is_app() or is_app_through(frames, at) }
-  lacks_a_name = any frame in frames { frame.is_app() and frame is :unnamed(_, _, _) }
-  reaches_main or (is_unbroken and (frames.count(frame => frame.is_app()) < 3 or lacks_a_name))
+  may_reach_main or (is_unbroken and frames.count(frame => frame.is_app()) < 3)
 }
 
 // Returns none if the stack says too little to be compared with any other.
@@ -133,7 +134,11 @@ fn may_only_start_thread(frames: [Frame]) -> Bool {
   // The system may have called `main` from the app's own entry point, which isn't a callback.
   if run.any(frame => frame is :named(_, "main")) { return true }
 
-  was_called_back = frames[run.size..].any(frame => frame.is_app())
-  may_be_main = run.any(frame => frame is :unnamed(_, _, _))
-  not was_called_back and (run.size < frames_compared or may_be_main)
+  // A frame with no name could be `main` too.
+  further_out = frames[run.size..]
+  has_main = further_out.any(frame => frame.is_app() and frame is :named(_, "main"))
+  if not has_main and run.any(frame => frame is :unnamed(_, _, _)) { return true }
+
+  was_called_back = further_out.any(frame => frame.is_app())
+  not was_called_back and run.size < frames_compared
 }
