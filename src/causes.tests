@@ -92,6 +92,20 @@ test "a stack overflow is grouped by its cycle, wherever the stack ran out" {
   expect not are_grouped("_fit _size _fit _size a", "_fit _size _fit _size b", "stack_overflow")
 }
 
+test "a function that's on the stack twice, outside the cycle, doesn't split an overflow" {
+  cycle = "a b ".repeat(50)
+  stack = each("{cycle} send menu send main", "log format log {cycle} main", "log {cycle} log main")
+  expect are_grouped("{cycle} main", stack, "stack_overflow")
+}
+
+test "nor does it merge two overflows in the system's code" {
+  expect not are_grouped(
+    "_fit _size ".repeat(50) + "draw send tap send main",
+    "_parse _item ".repeat(50) + "load send sync send main",
+    "stack_overflow",
+  )
+}
+
 test "any other crash in a cycle keeps its place" {
   expect not are_grouped("a b a b main", "b a b a main")
 }
