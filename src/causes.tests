@@ -130,6 +130,26 @@ test "every overflow in a cycle has the same cause" (cycle: Cycle, start: u8, ro
   )
 }
 
+type Helper = a | b | send | log | lock | alloc
+type Helpers = List<Helper> where it.size <= 8
+
+// `lock` and `alloc` are the system's.
+fn words_of(helpers: [Helper]) -> Text {
+  helpers.map(each => "{if each is :lock | :alloc { "_" } else { "" }}{each.name} ").join("")
+}
+
+// The calls on either side are drawn from the same functions as the cycle, and may repeat too.
+test "an overflow's cause is its cycle, whatever led to it and wherever it ran out" (
+  last_calls: Helpers,
+  cycle: Helpers,
+  first_calls: Helpers,
+) {
+  names = words_of(last_calls) + words_of(cycle).repeat(30) + words_of(first_calls)
+  in_app = Set.of(stack_of(words_of(cycle)).filter(frame => frame.is_app()))
+  if in_app.is_empty() { return }
+  expect cause_of(names, "stack_overflow").map(cause => Set.of(cause.frames)) == in_app
+}
+
 test "an overflow in which none of the app recurs is grouped like any other crash" {
   stack = each("_fit _size _fit _size tap _loop main", "_fit _size _fit _size _loop main")
   expect cause_of(stack, "stack_overflow")?.frames == cause_of(stack)?.frames
