@@ -9,9 +9,10 @@
 - **Should crashes with none of the app's code be grouped at all?** Here they are if their whole stacks
   match, so that a common driver crash ranks high, and the group carries a caution. Stacks that were
   cut off inside the same three system functions would look alike too.
-- **Is every app function that recurs part of an overflow's cause?** Here it is, even one that's only
-  on the stack twice, outside the cycle. That can split one bug, or merge two overflows in the
-  system's code. An overflow with no such function can be split by where the stack ran out.
+- **What if an overflow's deepest recursion isn't what filled the stack?** A report doesn't give the
+  sizes of frames, so here that recursion is blamed anyway. Two functions with huge buffers share a
+  group if the same recursion of the app is below both. An overflow in the system's code can be split
+  by where the stack ran out.
 
 ## Rules that must always hold
 1. An address is never named from another build's table.
@@ -32,6 +33,8 @@
 - The app's frames "may only have started the thread" if no other frame of the collapsed stack lies
   between the innermost of them and `main`. If none of them is named `main`, any with no name counts
   as `main`. The same goes if they are fewer than three and no other frame lies between them.
+- An overflow's cycle is the frames that recur and lie among the middle half of the calls to its most
+  repeated frame. Of two that are repeated as often, that's the innermost.
 - Where the system's frames have to match, a caller at an unknown address among them puts the report
   by itself, even if the address that crashed is unknown too.
 - An address in no library, or in two, is shown as `?`. One between functions keeps its offset.

@@ -65,7 +65,7 @@ place. Crashes then share a group if they have the same `reason` and:
 | The stack | What has to match |
 |-|-|
 | Usually | The three innermost frames of the app, by library and function |
-| A `stack_overflow` | The app's functions that recur, in any order. If none do, the other rows apply |
+| A `stack_overflow` | The app's functions in the cycle that filled the stack, in any order. If it has none, the other rows apply |
 | The app's frames may only have started the thread, as `main` does. A frame with no name could be `main` | Those, and the system's frames above them |
 | None of the app's frames | The whole stack, which has to have at least three frames |
 

@@ -12,12 +12,12 @@ const stack_overflow = "stack_overflow"
 
 pub data Cause { reason: Text, frames: List<Frame>, is_cycle: Bool = false }
 
-spec fn recurs_in_app(stack: [Call], frame: Frame) -> Bool {
-  frame.is_app() and any call in stack { call.frame == frame and call.times > 1 }
+spec fn is_in_app_cycle(stack: [Call], frame: Frame) -> Bool {
+  frame.is_app() and any call in stack { call.frame == frame and call.is_in_cycle }
 }
 
 spec fn overflows_in_app(reason: Str, stack: [Call]) -> Bool {
-  reason == "stack_overflow" and any call in stack { call.frame.is_app() and call.times > 1 }
+  reason == "stack_overflow" and any call in stack { call.frame.is_app() and call.is_in_cycle }
 }
 
 // The frames above the app's innermost, or the whole stack if none of it is the app's.
@@ -71,10 +71,10 @@ pub fn of(reason: Str, stack: [Call]) -> Cause? {
     result is not none
   }
 
-  // An overflow's cause is the app's frames that recur, and nothing else is such a cause.
+  // An overflow's cause is the app's frames in its cycle, and nothing else is such a cause.
   claim (result is some(cause) and cause.is_cycle) == overflows_in_app(reason, stack)
   claim if result is some(cause) and cause.is_cycle {
-    every frame: Frame { cause.frames.has(frame) == recurs_in_app(stack, frame) }
+    every frame: Frame { cause.frames.has(frame) == is_in_app_cycle(stack, frame) }
   }
 
   // Any other cause is the app's three innermost frames. Where those say too little, the frames
@@ -95,7 +95,7 @@ pub fn of(reason: Str, stack: [Call]) -> Cause? {
 
   if reason == stack_overflow {
     // The stack runs out at any point in the cycle, so the order and the last few calls are chance.
-    cycle = stack.filter(call => call.times > 1 and call.frame.is_app()).map(call => call.frame)
+    cycle = stack.filter(call => call.is_in_cycle and call.frame.is_app()).map(call => call.frame)
     if not cycle.is_empty() {
       return Cause { reason, frames: cycle.sorted_by(frame => "{frame}"), is_cycle: true }
     }

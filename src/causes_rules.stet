@@ -20,7 +20,8 @@ pub proof fn main_is_not_enough(reason: Str, a: [Call], b: [Call]) {
   }
 
   claim above_app(a.map(call => call.frame)) == above_app(b.map(call => call.frame))
-    or (reason == "stack_overflow" and any x in a { x.frame is :named(_, "main") and x.times > 1 })
+    or (reason == "stack_overflow"
+      and any x in a { x.frame is :named(_, "main") and x.is_in_cycle })
 
   if of(reason, a) is some(cause) and not cause.is_cycle {
     keeps_frames_above_main(reason, a, cause)
@@ -97,11 +98,11 @@ pub proof fn depth_is_ignored(
   recursion.repeats_are_ignored(shallow[..at], repeats, shallow[at..])
 }
 
-// Two overflows have the same frames as their cause if the same frames of the app recur in them,
-// wherever each ran out of stack.
+// Two overflows have the same frames as their cause if their cycles have the same frames of the
+// app, wherever each ran out of stack.
 pub proof fn overflows_go_by_their_cycle(a: [Call], b: [Call]) {
   require overflows_in_app("stack_overflow", a)
-  require every frame: Frame { recurs_in_app(a, frame) == recurs_in_app(b, frame) }
+  require every frame: Frame { is_in_app_cycle(a, frame) == is_in_app_cycle(b, frame) }
   claim of("stack_overflow", a) is some(x)
     and of("stack_overflow", b) is some(y)
     and every frame: Frame { x.frames.has(frame) == y.frames.has(frame) }

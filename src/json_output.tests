@@ -22,7 +22,9 @@ test "the JSON has each group's count, reports and first build" (listing: Listin
   }
 }
 
-fn entry_for(frame: Frame) -> Text { json.encode(frame_entry(Call { frame, times: 1 }, false)) }
+fn entry_for(frame: Frame) -> Text {
+  json.encode(frame_entry(Call { frame, times: 1, is_in_cycle: false }, false))
+}
 
 test "a frame leaves out what isn't known of it" {
   expect entry_for(each(Frame.unknown_site, :unknown_caller)) == `{"times":1,"shared":false}`

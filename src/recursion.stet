@@ -1,8 +1,8 @@
 // Collapses recursion, so that a stack looks the same however deep it went.
 import ./frames { Frame }
 
-// A frame, and how many times it was on the stack.
-pub data Call { frame: Frame, times: Int }
+// A frame, and how many times it was on the stack. The cycle is the stack's deepest recursion.
+pub data Call { frame: Frame, times: Int, is_in_cycle: Bool }
 
 // The frames in the order that they first appear, from the inside out.
 pub spec fn first_appearances(stack: [Frame]) -> [Frame] {
@@ -19,6 +19,7 @@ pub fn collapse(stack: [Frame]) -> List<Call> {
   claim result.map(call => call.frame) == first_appearances(stack)
   claim every frame in stack { result.count(call => call.frame == frame) == 1 }
   claim every call in result { 1 <= call.times == stack.count(frame => frame == call.frame) }
+  claim every call in result { not call.is_in_cycle or call.times > 1 }
 
   var times = Map<Frame, Int>()
   for at, frame in stack {
@@ -29,7 +30,30 @@ pub fn collapse(stack: [Frame]) -> List<Call> {
     times.increment(frame)
   }
 
-  times.map((frame, count) => Call { frame, times: count })
+  most = times.entry_list().max_by(entry => entry.value) else return []
+  middle = Set.of(if most.value > 1 { middle_calls(stack, most.key) } else { [] })
+  times.map((frame, count) => {
+    Call { frame, times: count, is_in_cycle: count > 1 and middle.has(frame) }
+  })
+}
+
+// Returns the stretch of the stack that holds the middle half of the calls to `frame`. The rest are
+// left out because it may be a helper that's also used outside the recursion.
+fn middle_calls(stack: [Frame], frame: Frame) -> [Frame] {
+  require stack.has(frame)
+  claim never panics
+  claim terminates
+
+  var places = List<Size>()
+  for at, each in stack {
+    invariant places.is_empty() == not stack[..at].has(frame)
+    invariant places.is_sorted() and every place in places { place < at }
+
+    if each == frame { places.push(at) }
+  }
+
+  quarter = (places.size - 1) / 4
+  stack[places[quarter]..places[places.size - 1 - quarter] + 1]
 }
 
 // Calling frames that are already on the stack doesn't change the order, however many times that's

@@ -141,12 +141,32 @@ fn distinct(labels: [Text]) -> List<Text> {
   kept
 }
 
+// NOTES.md's cycle, found by peeling calls off both ends of the stack.
+fn Crashed.cycle(self) -> List<Text> {
+  labels = @labels()
+  counts = labels.map(label => labels.count(each => each == label))
+  most = counts.max() else 0
+  if not @bug.is_overflow or most < 2 { return [] }
+
+  top = labels[counts.find(most) else panic("it's one of the counts")]
+  var middle = labels[..]
+  for _ in 0..=(most - 1) / 4 {
+    from = middle.find(top) else panic("some calls are left")
+    to = middle.find_last_where(label => label == top) else panic("some calls are left")
+    middle = middle[from + 1..to]
+  }
+
+  distinct(labels).filter(label => {
+    (label == top or middle.has(label)) and labels.count(each => each == label) > 1
+  })
+}
+
 // README.md's table, worked out from how the stack was made. It's none for a report by itself.
 fn Crashed.shared(self) -> List<Text>? {
   labels = @labels()
   in_app = labels.filter(label => label.contains("App"))
-  recurring = distinct(in_app.filter(label => in_app.count(each => each == label) > 1))
-  if @bug.is_overflow and not recurring.is_empty() { return recurring.sorted() }
+  recurring = @cycle().filter(label => label.contains("App"))
+  if not recurring.is_empty() { return recurring.sorted() }
 
   innermost = copy distinct(in_app).first_items(3)
   has_names = has_table(@incident.build)
@@ -163,8 +183,7 @@ fn Crashed.shared(self) -> List<Text>? {
 
 fn Crashed.expected_group(self, number: Int) -> Text {
   shared = @shared() else return "report {number}"
-  recurs =
-    @bug.is_overflow and @bug.calls.size * (@incident.extra_rounds + 1) > Set.of(@bug.calls).size
+  recurs = @cycle().any(label => label.contains("App"))
   "{@reason()} {recurs} {shared}"
 }
 
