@@ -106,6 +106,21 @@ test "nor does it merge two overflows in the system's code" {
   )
 }
 
+test "an overflow in the system's code is one group, wherever the stack ran out" {
+  stack = "_fit _size ".repeat(50) + each("_draw _loop main", "_draw _start")
+  expect are_grouped(stack, each("_size ", "_alloc ", "? _alloc _size ") + stack, "stack_overflow")
+}
+
+test "but not if the system reached its cycle in another way" {
+  cycle = "_sort ".repeat(50)
+  expect not are_grouped("{cycle} _draw _loop main", "{cycle} _timer _loop main", "stack_overflow")
+}
+
+test "nor if what recurs is only a small part of the stack" {
+  start = "_run _source _run _loop main"
+  expect not are_grouped("_decode {start}", "_compress {start}", "stack_overflow")
+}
+
 test "any other crash in a cycle keeps its place" {
   expect not are_grouped("a b a b main", "b a b a main")
 }
