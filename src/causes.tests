@@ -165,6 +165,21 @@ test "an overflow's cause is its cycle, whatever led to it and wherever it ran o
   expect cause_of(names, "stack_overflow").map(cause => Set.of(cause.frames)) == in_app
 }
 
+type Names = List<Name> where it.size <= 8
+
+test "where the stack ran out never matters in the system's code" (
+  cycle: Cycle,
+  last_calls: Names,
+) {
+  stack = cycle.map(each => "_{each.name} ").join("").repeat(30)
+    + each("_draw _start", "_loop main", "_loop main _libc_start entry", "tap _loop main", "work")
+  expect are_grouped(
+    stack,
+    last_calls.map(each => "_{each.name} ").join("") + stack,
+    "stack_overflow",
+  )
+}
+
 test "an overflow in which none of the app recurs is grouped like any other crash" {
   stack = each("_fit _size _fit _size tap _loop main", "_fit _size _fit _size _loop main")
   expect cause_of(stack, "stack_overflow")?.frames == cause_of(stack)?.frames
