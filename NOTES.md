@@ -11,8 +11,8 @@
   cut off inside the same three system functions would look alike too.
 - **What if an overflow's deepest recursion isn't what filled the stack?** A report doesn't give the
   sizes of frames, so here that recursion is blamed anyway. Two functions with huge buffers share a
-  group if the same recursion of the app is below both. An overflow in the system's code can be split
-  by where the stack ran out.
+  group if the same recursion of the app is below both. The app's frames above a cycle in the
+  system's code still count, so an overflow that ran out in a callback is split from the rest.
 
 ## Rules that must always hold
 1. An address is never named from another build's table.
@@ -34,7 +34,8 @@
   between the innermost of them and `main`. If none of them is named `main`, any with no name counts
   as `main`. The same goes if they are fewer than three and no other frame lies between them.
 - An overflow's cycle is the frames that recur and lie among the middle half of the calls to its most
-  repeated frame. Of two that are repeated as often, that's the innermost.
+  repeated frame. Of two that are repeated as often, that's the innermost. A cycle in the system's
+  code is only taken for what overflowed if it's more than half of the stack.
 - Where the system's frames have to match, a caller at an unknown address among them puts the report
   by itself, even if the address that crashed is unknown too.
 - An address in no library, or in two, is shown as `?`. One between functions keeps its offset.

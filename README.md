@@ -69,6 +69,9 @@ place. Crashes then share a group if they have the same `reason` and:
 | The app's frames may only have started the thread, as `main` does. A frame with no name could be `main` | Those, and the system's frames above them |
 | None of the app's frames | The whole stack, which has to have at least three frames |
 
+If the system's frames have to match, and they recursed until the stack overflowed, their order and
+the calls above the cycle are ignored.
+
 A frame with no name only matches the same offset in the same build. A report that can't be read, or
 whose stack says too little, is a group by itself.
 

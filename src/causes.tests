@@ -180,7 +180,8 @@ test "where the stack ran out never matters in the system's code" (
   )
 }
 
-test "an overflow in which none of the app recurs is grouped like any other crash" {
+test "an overflow in which none of the app recurs keeps the frames that led to its cycle" {
   stack = each("_fit _size _fit _size tap _loop main", "_fit _size _fit _size _loop main")
-  expect cause_of(stack, "stack_overflow")?.frames == cause_of(stack)?.frames
+  expect cause_of(stack, "stack_overflow").map(cause => Set.of(cause.frames))
+    == cause_of(stack).map(cause => Set.of(cause.frames))
 }

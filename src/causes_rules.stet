@@ -3,11 +3,15 @@ part of causes
 
 // Crashes aren't grouped merely because they end in the same system function. They share some of
 // the app's code, or else their whole stacks are the same, and are at least three frames deep.
+// Of an overflow in the system's code, that's the stack from its cycle outward.
 pub proof fn same_ending_is_not_enough(reason_a: Str, a: [Call], reason_b: Str, b: [Call]) {
   claim if of(reason_a, a) is some(cause) and of(reason_b, b) == cause {
     (any x in a {
       x.frame.is_app() and any y in b { y.frame == x.frame }
-    }) or (a.size >= 3 and a.map(call => call.frame) == b.map(call => call.frame))
+    })
+      or (system_frames(reason_a, a).size >= 3
+        and system_frames(reason_a, a) == system_frames(reason_b, b)
+        and (a + b).all(call => not call.frame.is_app()))
   }
 }
 
@@ -19,9 +23,9 @@ pub proof fn main_is_not_enough(reason: Str, a: [Call], b: [Call]) {
     if x.frame.is_app() and any y in b { y.frame == x.frame } { x.frame is :named(_, "main") }
   }
 
-  claim above_app(a.map(call => call.frame)) == above_app(b.map(call => call.frame))
+  claim system_frames(reason, a) == system_frames(reason, b)
     or (reason == "stack_overflow"
-      and any x in a { x.frame is :named(_, "main") and x.is_in_cycle })
+      and any x in a { x.frame is :named(_, "main") and x.place is :in_cycle })
 
   if of(reason, a) is some(cause) and not cause.is_cycle {
     keeps_frames_above_main(reason, a, cause)
@@ -32,7 +36,7 @@ pub proof fn main_is_not_enough(reason: Str, a: [Call], b: [Call]) {
 proof fn keeps_frames_above_main(reason: Str, stack: [Call], cause: Cause) {
   require of(reason, stack) == cause and not cause.is_cycle
   require every frame in cause.frames { not frame.is_app() or frame is :named(_, "main") }
-  claim above_app(cause.frames) == above_app(stack.map(call => call.frame))
+  claim above_app(cause.frames) == system_frames(reason, stack)
 
   spec whole = stack.map(call => call.frame)
   if whole.find_where(frame => frame.is_app()) is some(at) {
@@ -51,7 +55,7 @@ proof fn keeps_frames_above_main(reason: Str, stack: [Call], cause: Cause) {
 pub proof fn nameless_frames_are_not_enough(reason: Str, stack: [Call]) {
   require every call in stack { not call.frame.is_app() or call.frame is :unnamed(_, _, _) }
   claim if of(reason, stack) is some(cause) and not cause.is_cycle {
-    above_app(cause.frames) == above_app(stack.map(call => call.frame))
+    above_app(cause.frames) == system_frames(reason, stack)
   }
 
   spec whole = stack.map(call => call.frame)

@@ -23,7 +23,7 @@ test "the JSON has each group's count, reports and first build" (listing: Listin
 }
 
 fn entry_for(frame: Frame) -> Text {
-  json.encode(frame_entry(Call { frame, times: 1, is_in_cycle: false }, false))
+  json.encode(frame_entry(Call { frame, times: 1, place: :elsewhere }, false))
 }
 
 test "a frame leaves out what isn't known of it" {

@@ -1,8 +1,11 @@
 // Collapses recursion, so that a stack looks the same however deep it went.
 import ./frames { Frame }
 
-// A frame, and how many times it was on the stack. The cycle is the stack's deepest recursion.
-pub data Call { frame: Frame, times: Int, is_in_cycle: Bool }
+// A frame, and how many times it was on the stack.
+pub data Call { frame: Frame, times: Int, place: Place }
+
+// The cycle is the stack's deepest recursion. A frame is above it if it's nowhere further out.
+pub type Place = above_cycle | in_cycle | elsewhere
 
 // The frames in the order that they first appear, from the inside out.
 pub spec fn first_appearances(stack: [Frame]) -> [Frame] {
@@ -19,7 +22,7 @@ pub fn collapse(stack: [Frame]) -> List<Call> {
   claim result.map(call => call.frame) == first_appearances(stack)
   claim every frame in stack { result.count(call => call.frame == frame) == 1 }
   claim every call in result { 1 <= call.times == stack.count(frame => frame == call.frame) }
-  claim every call in result { not call.is_in_cycle or call.times > 1 }
+  claim every call in result { call.place is not :in_cycle or call.times > 1 }
 
   var times = Map<Frame, Int>()
   for at, frame in stack {
@@ -31,29 +34,41 @@ pub fn collapse(stack: [Frame]) -> List<Call> {
   }
 
   most = times.entry_list().max_by(entry => entry.value) else return []
-  middle = Set.of(if most.value > 1 { middle_calls(stack, most.key) } else { [] })
-  times.map((frame, count) => {
-    Call { frame, times: count, is_in_cycle: count > 1 and middle.has(frame) }
+  (from, to) = if most.value > 1 { middle_calls(stack, most.key) } else { (0, 0) }
+  middle = Set.of(stack[from..to])
+  above = Set.of(stack[..from]).difference(Set.of(stack[from..]))
+  calls = times.map((frame, count) => {
+    outside: Place = if above.has(frame) { :above_cycle } else { :elsewhere }
+    place: Place = if count > 1 and middle.has(frame) { :in_cycle } else { outside }
+    Call { frame, times: count, place }
   })
+
+  prove every frame in stack { calls.count(call => call.frame == frame) == 1 } by {
+    prove calls.map(call => call.frame) == times.keys()
+    prove times.keys().count(each => each == frame) == 1
+  }
+
+  calls
 }
 
-// Returns the stretch of the stack that holds the middle half of the calls to `frame`. The rest are
+// Returns the range of the stack that holds the middle half of the calls to `frame`. The rest are
 // left out because it may be a helper that's also used outside the recursion.
-fn middle_calls(stack: [Frame], frame: Frame) -> [Frame] {
+fn middle_calls(stack: [Frame], frame: Frame) -> (Size, Size) {
   require stack.has(frame)
+  claim result.0 < result.1 <= stack.size
   claim never panics
   claim terminates
 
-  var places = List<Size>()
+  var calls = List<Size>()
   for at, each in stack {
-    invariant places.is_empty() == not stack[..at].has(frame)
-    invariant places.is_sorted() and every place in places { place < at }
+    invariant calls.is_empty() == not stack[..at].has(frame)
+    invariant calls.is_sorted() and every call in calls { call < at }
 
-    if each == frame { places.push(at) }
+    if each == frame { calls.push(at) }
   }
 
-  quarter = (places.size - 1) / 4
-  stack[places[quarter]..places[places.size - 1 - quarter] + 1]
+  quarter = (calls.size - 1) / 4
+  (calls[quarter], calls[calls.size - 1 - quarter] + 1)
 }
 
 // Calling frames that are already on the stack doesn't change the order, however many times that's

@@ -178,7 +178,11 @@ fn Crashed.shared(self) -> List<Text>? {
   if has_names and not system_counts { return innermost }
   above = distinct(labels[..labels.find_where(label => label.contains("App")) else labels.size])
   if above.has("?") or (innermost.is_empty() and above.size < 3) { return none }
-  above + innermost
+
+  // An ending is so short that it's all one function if its cycle is most of the stack.
+  cycle = @cycle()
+  is_mostly_cycle = 2 * labels.count(label => cycle.has(label)) > labels.size
+  if is_mostly_cycle { above.sorted() + innermost } else { above + innermost }
 }
 
 fn Crashed.expected_group(self, number: Int) -> Text {
