@@ -275,3 +275,19 @@ test "a group that's in doubt says why" with Peers = odd_crashes() {
     expect run_command("") == CommandResult { stdout: odd_output }
   })
 }
+
+test "a group with none of the app's code says so when its names are missing too"
+    with Peers = odd_crashes() {
+  with_servers(() => {
+    set_peer("symbols", :status(404))
+    expect run_command("").stdout.contains("None of the app's code is on this stack")
+  })
+}
+
+test "--json says which groups are in doubt" with Peers = odd_crashes() {
+  with_servers(() => {
+    listed = json.parse(run_command("--json").stdout).at("groups")
+    expect listed.list(f: group => group.at("cautions").json()).first_items(4)
+      == [`["names_missing"]`, `["names_missing"]`, `["no_app_code"]`, `["not_comparable"]`]
+  })
+}
