@@ -73,7 +73,8 @@ If the system's frames have to match, and they recursed until the stack overflow
 the calls above the cycle are ignored.
 
 A frame with no name only matches the same offset in the same build. A report that can't be read, or
-whose stack says too little, is a group by itself.
+whose stack says too little, is a group by itself. A group that's in doubt says why, and in the JSON
+its `cautions` lists `not_comparable`, `names_missing` or `no_app_code`.
 
 ## What the servers send
 `GET /crashes` returns the first page, and `GET /crashes?cursor=NEXT` each later one, until `next` is

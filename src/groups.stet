@@ -65,6 +65,19 @@ pub fn Group.first_release(self) -> Release? {
 
 pub fn Group.shared_frames(self) -> Set<Frame> { Set.of(@cause?.frames else []) }
 
+// A reason not to take a group of readable reports at face value.
+pub type Caution = not_comparable | names_missing | no_app_code
+
+pub fn Group.cautions(self) -> List<Caution> {
+  if @example is :unreadable(_) { return [] }
+
+  cause = @cause else return [:not_comparable]
+  var found = List<Caution>()
+  if cause.frames.any(frame => frame is :unnamed(_, _, _)) { found.push(:names_missing) }
+  if not cause.frames.any(frame => frame.is_app()) { found.push(:no_app_code) }
+  found
+}
+
 pub fn Group.example_id(self) -> ReportId {
   first = @first_release()
   member = @members.first_where(each => each.release == first) else panic("the example is a member")

@@ -1,6 +1,6 @@
 // Writes a survey for another program to read. Unlike the text, it lists each group's reports.
 import json { Json }
-import ./groups { Group }
+import ./groups { Caution, Group }
 import ./ids { Address, BuildId }
 import ./recursion { Call }
 import ./reports { Release }
@@ -20,6 +20,7 @@ pub data GroupEntry is Json {
   reports: List<Text>,
   example: Text,
   stack: List<FrameEntry> = [],
+  cautions: List<Caution>,
 }
 
 pub data FrameEntry is Json {
@@ -67,6 +68,7 @@ fn group_entry(group: Group) -> GroupEntry {
     first_seen: group.first_release(),
     reports: group.members.map(member => "{member.id}"),
     example: "{group.example_id()}",
+    cautions: group.cautions(),
   }
 
   match group.example {

@@ -200,7 +200,7 @@ test "--json has the same groups, with their reports" {
     expect listed.item(1).at("stack").item(1).json()
       == `{"library":"Shop","build_id":"a3","offset":"0x7","times":1,"shared":true}`
     expect listed.item(3).json()
-      == `{"count":1,"unreadable":"\"app\": is needed","reports":["r7"],"example":"r7","stack":[]}`
+      == `{"count":1,"unreadable":"\"app\": is needed","reports":["r7"],"example":"r7","stack":[],"cautions":[]}`
     expect document.at("missing_tables").json()
       == `[{"library":"Shop","build_id":"a3","problem":"the symbol server doesn't have it"}]`
   })

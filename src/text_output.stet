@@ -1,7 +1,6 @@
 // Writes a survey for a person to read.
 import printf
-import ./causes { Cause }
-import ./groups { Diagnosis, Group }
+import ./groups { Caution, Group }
 import ./recursion { Call }
 import ./survey { Survey }
 
@@ -35,7 +34,7 @@ fn group_lines(rank: Int, group: Group) -> List<Text> {
       ]
       shared = group.shared_frames()
       for call in crash.stack { lines.push(call_line(call, shared.has(call.frame))) }
-      if caution(group.cause) is some(text) { lines.push("   {text}") }
+      for caution in group.cautions() { lines.push("   {warning(caution)}") }
       lines
     }
   }
@@ -46,15 +45,8 @@ fn call_line(call: Call, is_shared: Bool) -> Text {
   "   {if is_shared { "*" } else { " " }} {call.frame}{times}"
 }
 
-fn caution(cause: Cause?) -> Str? {
-  found = cause else return "This stack says too little to be compared with others."
-  if found.frames.any(frame => frame is :unnamed(_, _, _)) {
-    return "Names are missing, so this crash may be in other groups too, and in older builds."
-  }
-
-  if not found.frames.any(frame => frame.is_app()) {
-    return "None of the app's code is on this stack, so these crashes may have several causes."
-  }
-
-  none
+table warning(caution: Caution) -> Str {
+  :not_comparable => "This stack says too little to be compared with others."
+  :names_missing  => "Names are missing, so this crash may be in other groups too, and in older builds."
+  :no_app_code    => "None of the app's code is on this stack, so these crashes may have several causes."
 }

@@ -1,6 +1,6 @@
 import json
 import ./frames { Frame, Library }
-import ./groups { Tally }
+import ./groups { Diagnosis, Tally }
 import ./json_output
 import ./recursion { collapse }
 import ./reports { Release }
