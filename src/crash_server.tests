@@ -45,6 +45,18 @@ test "a damaged report is kept, and so are its neighbors" {
   expect listed(edit http) == "a! #2! #3! b"
 }
 
+test "IDs that aren't valid Unicode aren't taken for one another" {
+  cut_reason = report("c").replace("SIGSEGV", `SIG\ud83d`)
+  reports = [report(`a\ud800`), report(`a\ud801`), report(`a\ufffd`), cut_reason]
+  var http = web.FakeHttp { replies: [page(reports.map(each => each[..]))] }
+  expect listed(edit http) == "#1! #2! #3! c"
+}
+
+test "nor is such a cursor sent as another" {
+  var http = web.FakeHttp { replies: [page([], `"a\ud800"`), page([])] }
+  expect listed(edit http) fails error.Error { .. }
+}
+
 test "a page that fails is asked for again" {
   var http = web.FakeHttp { replies: [web.reply(each(429, 500, 503)), page([report("a")])] }
   expect listed(edit http) == "a"
