@@ -52,7 +52,24 @@ test "IDs that aren't valid Unicode aren't taken for one another" {
   expect listed(edit http) == "#1! #2! #3! c"
 }
 
-test "nor is such a cursor sent as another" {
+type Unit = letter | high | other_high | low | replacement
+
+table escape(unit: Unit) -> Str {
+  :letter      => "a"
+  :high        => `\ud800`
+  :other_high  => `\ud801`
+  :low         => `\udc00`
+  :replacement => `\ufffd`
+}
+
+test "reports that were sent with different IDs never share one" (sent: List<List<Unit>>) {
+  ids = Set.of(sent).keys().map(units => units.map(unit => escape(unit)).join(""))
+  reports = ids.map(id => report(id))
+  var http = web.FakeHttp { replies: [page(reports.map(each => each[..]))] }
+  expect Set.of(listed(edit http).words().list()).size == ids.size
+}
+
+test "a cursor that isn't valid Unicode isn't sent as another" {
   var http = web.FakeHttp { replies: [page([], `"a\ud800"`), page([])] }
   expect listed(edit http) fails error.Error { .. }
 }
