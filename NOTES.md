@@ -26,7 +26,8 @@
 
 ## Other rules
 - A report is its ID. If an ID is listed again, only its first listing counts.
-- A report with no ID is unreadable, and is shown by its position in the list, as in `#12`.
+- A report with no ID is unreadable, and is shown by its position in the list, as in `#12`. So is
+  one whose ID has U+FFFD or half a surrogate pair. Either in a cursor ends the run with exit code 1.
 - Of two groups the same size, the one that began in the newer build comes first, and then the one
   that was listed first. Unreadable reports come last.
 - A group's stack is that of the first report listed from its oldest build.

@@ -7,11 +7,14 @@ import ./reports { Crash }
 import ./service
 
 // The reports are read one at a time, so that a damaged one doesn't take its page with it.
-data Page is Json { crashes: List<RawJson>, next: Text? = none }
+data Page is Json { crashes: List<RawJson>, next: Exact? = none }
 
 data Identity is Json { id: Id }
 
-type Id = Text where not it.is_empty(), "can't be empty"
+type Id = Exact where not it.is_empty(), "can't be empty"
+
+// U+FFFD stands in for any character that was lost, so a text with one may have been another.
+type Exact = Text where not it.contains("\u{fffd}"), "has a damaged character"
 
 pub data Report { id: ReportId, content: Content }
 
