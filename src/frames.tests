@@ -63,3 +63,8 @@ test "a library is the same in any folder" {
   crashed = crash([image("/data/app/x7Fq/App", "a1", 0)], [0x10])
   expect two_builds().name_stack(crashed) == stack_of("pay")
 }
+
+test "a library that's listed twice is still one library" {
+  loaded = image("App", "a1", 0x7000)
+  expect two_builds().name_stack(crash([loaded, loaded], [0x7010, 0x7030])) == stack_of("pay main")
+}
