@@ -108,7 +108,7 @@ fn Tables.expand(self, crash: Crash, frame: Size) -> List<Frame> {
   }
 
   spec address = crash.running_at(frame)
-  claim if crash.images.count(image => image.holds(address)) == 1 {
+  claim if crash.has_one_image_at(address) {
     every image in crash.images {
       if image.holds(address) {
         @describe(result, crash, image, address - image.load_address.value)

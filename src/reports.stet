@@ -52,11 +52,18 @@ pub spec fn Image.holds(self, address: Int) -> Bool {
   @load_address.value <= address < @load_address.value + @size
 }
 
+// Says whether just one library was loaded at the address, however often the report lists it.
+pub spec fn Crash.has_one_image_at(self, address: Int) -> Bool {
+  any image in @images {
+    image.holds(address) and every other in @images { other == image or not other.holds(address) }
+  }
+}
+
 // Returns none if the frame is in no library. If the report puts it in two, one of them is wrong,
 // so that's none as well.
 pub fn Crash.locate(self, frame: Size) -> Location? {
   require frame < @frames.size
-  claim (result is not none) == (@images.count(image => image.holds(@running_at(frame))) == 1)
+  claim (result is not none) == @has_one_image_at(@running_at(frame))
   claim if result is some(location) {
     @images.has(location.image)
       and location.image.holds(@running_at(frame))
