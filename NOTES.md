@@ -39,8 +39,9 @@
   code is only taken for what overflowed if it's more than half of the stack.
 - Where the system's frames have to match, a caller at an unknown address among them puts the report
   by itself, even if the address that crashed is unknown too.
-- An address in no library, or in two, is shown as `?`. One between functions keeps its offset.
-  Unknown callers collapse into one `?`, which is apart from that of the address that crashed.
+- An address in no library, or in two whose listings differ, is shown as `?`. One between functions
+  keeps its offset. Unknown callers collapse into one `?`, which is apart from that of the address
+  that crashed.
 - The offset shown for a return address is one less, so that it's inside the call.
 - A library is known by its file name, without its folder. If its build ID is missing, all zeros or
   not hexadecimal, it gets no names, and its offsets only match within one build of the app.

@@ -72,10 +72,20 @@ pub fn Crash.locate(self, frame: Size) -> Location? {
 
   address = if frame == 0 { @frames[0].value } else { try @frames[frame].value.checked_sub(1) }
   var found: Location? = none
-  for image in @images {
+  for at, image in @images {
+    invariant if found is some(earlier) {
+      @images.has(earlier.image)
+        and earlier.image.holds(address)
+        and earlier.offset == address - earlier.image.load_address.value
+    }
+
+    invariant every other in @images[..at] {
+      if other.holds(address) { found is some(earlier) and earlier.image == other }
+    }
+
     offset = address.checked_sub(image.load_address.value) else continue
     if offset >= image.size { continue }
-    if found is not none { return none }
+    if found is some(earlier) and earlier.image != image { return none }
     found = Location { image, offset }
   }
 
