@@ -42,7 +42,6 @@ proof fn keeps_frames_above_main(reason: Str, stack: [Call], cause: Cause) {
   if whole.find_where(frame => frame.is_app()) is some(at) {
     spec in_app = whole.filter(frame => frame.is_app())
     prove in_app.size > 0 and in_app[0] == whole[at]
-    prove cause.frames.has(whole[at])
     prove is_app_through(from_app_on(whole), 0) and from_app_on(whole)[0] is :named(_, "main")
 
     // The app's innermost frame is `main`, so the cause begins with the frames above it.
@@ -59,10 +58,7 @@ pub proof fn nameless_frames_are_not_enough(reason: Str, stack: [Call]) {
   }
 
   spec whole = stack.map(call => call.frame)
-  if whole.any(frame => frame.is_app()) {
-    prove is_app_through(from_app_on(whole), 0) and from_app_on(whole)[0] is :unnamed(_, _, _)
-    prove says_too_little(from_app_on(whole))
-  }
+  if whole.any(frame => frame.is_app()) { prove says_too_little(from_app_on(whole)) }
 }
 
 // Two unknown callers could be different code, so no crashes are grouped for sharing one.

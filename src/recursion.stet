@@ -61,7 +61,6 @@ fn middle_calls(stack: [Frame], frame: Frame) -> (Size, Size) {
 
   var calls = List<Size>()
   for at, each in stack {
-    invariant calls.is_empty() == not stack[..at].has(frame)
     invariant calls.is_sorted() and every call in calls { call < at }
 
     if each == frame { calls.push(at) }
