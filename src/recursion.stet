@@ -33,10 +33,13 @@ pub fn collapse(stack: [Frame]) -> List<Call> {
     times.increment(frame)
   }
 
-  most = times.entry_list().max_by(entry => entry.value) else return []
-  (from, to) = if most.value > 1 { middle_calls(stack, most.key) } else { (0, 0) }
-  middle = Set.of(stack[from..to])
-  above = Set.of(stack[..from]).difference(Set.of(stack[from..]))
+  var middle = Set<Frame>(), above = Set<Frame>()
+  if times.size < stack.size and times.entry_list().max_by(entry => entry.value) is some(most) {
+    (from, to) = middle_calls(stack, most.key)
+    middle = Set.of(stack[from..to])
+    above = Set.of(stack[..from]).difference(Set.of(stack[from..]))
+  }
+
   calls = times.map((frame, count) => {
     outside: Place = if above.has(frame) { :above_cycle } else { :elsewhere }
     place: Place = if count > 1 and middle.has(frame) { :in_cycle } else { outside }
