@@ -4,11 +4,21 @@
 - **What do the two servers speak?** SPEC.md names no protocol, so README.md defines a small JSON one.
 - **What does "share a cause" mean?** Here it's the same kind of crash in the same three innermost
   functions of the app. Where a stack says too little for that, the program splits and doesn't merge.
+- **Should the team be able to list frames to skip?** A report doesn't say which of the app's frames
+  are only plumbing. So unrelated crashes merge, with no caution, if they all end in three helpers
+  such as `terminate`, `throw` and `fail`. So do those in an event loop that was started by three
+  frames of a worker thread, or by a function that `main` reached through the system's code.
+- **Should the way through a recursion matter?** Here `leaf visit open` and
+  `leaf visit list visit open` are two groups, which falls short of rule 4. Dropping all that's between
+  two calls of `visit` would join them, but would also join `lock pay lock` and `lock sync lock`.
+- **Will the crash server mark every overflow as `stack_overflow`?** One that's sent as `SIGSEGV` is
+  split by where its stack ran out. The alternative is to guess from how deep the stack is.
 - **Is a group's first build the oldest one, or the one that reported first?** Here it's the lowest
   build number, since that's where to look for the change that caused it.
 - **Should crashes with none of the app's code be grouped at all?** Here they are if their whole stacks
   match, so that a common driver crash ranks high, and the group carries a caution. Stacks that were
-  cut off inside the same three system functions would look alike too.
+  cut off inside the same three system functions, such as `kill raise abort`, merge too, which falls
+  short of rule 3. The alternative is a group for each such report, or a mark on stacks that were cut.
 - **What if an overflow's deepest recursion isn't what filled the stack?** A report doesn't give the
   sizes of frames, so here that recursion is blamed anyway. Two functions with huge buffers share a
   group if the same recursion of the app is below both. The app's frames above a cycle in the
@@ -50,4 +60,5 @@
 - An inlined function is only named if the table has a function at each depth outside it.
 - A call is tried up to four times, and redirects aren't followed. A table that still fails isn't
   asked for again in that run. Nothing is kept between runs.
+- A page that isn't JSON ends the run with exit code 1, even if the fault is one report's bad UTF-8.
 - A page or a table may be up to 1 GiB. A cursor that comes round again ends the run with exit code 1.

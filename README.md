@@ -105,8 +105,8 @@ The numbers are those of the rules in NOTES.md.
 |-|-|-|
 | 1. The right table | A name only comes from a table with the build ID of the library that was loaded at that address. A build ID keeps all of its digits. A table that says it's another build's is refused. | Reading the JSON and its addresses. |
 | 2. The right name | A table that can be read is refused only for another build's ID, a backward range or an overlap. Otherwise it keeps every range that holds code, and adds none. Each table that a page needs is loaded, or listed as missing, before that page is counted. An address, corrected for loading, gets the function that covers it and those inlined there, down to the first depth that has none. They're under their own library, innermost first, and in the order of the addresses. | The URL that's asked for, retries, and that a table which was accepted isn't then listed as missing. |
-| 3. No false merges | Which frames make up a cause, and when a report is by itself, as in the table above. Crashes share a cause only if they share a frame of the app, or a whole collapsed stack of three or more frames. If they share only `main`, the frames above it match too, unless `main` recurs in an overflow. Where the system's frames have to match, an unknown caller among them leaves the report by itself. | Reading which libraries are the system's. |
-| 4. No false splits | Collapsing keeps each frame once, with its count, in the order of its innermost place. Except in an overflow, calling the same frames again doesn't change a cause. Overflows in which the same frames of the app recur have the same frames as their cause. No cause has two groups. | That an overflow's frames are put in one order, so that those causes are equal. That one bug's addresses in several builds end up in one group. |
+| 3. No false merges | Given which frames are a stack's cycle: which frames make up a cause, and when a report is by itself, as in the table above. Crashes share a cause only if they share a frame of the app, or a whole collapsed stack of three or more frames. If they share only `main`, or none of the app's frames has a name, the frames above those match too, unless it's an overflow with the app in its cycle. In an overflow of the system's code, those two rules leave out the order and the calls above the cycle. Where the system's frames have to match, an unknown caller among them leaves the report by itself. | Reading which libraries are the system's. Finding an overflow's cycle, and the calls above it. |
+| 4. No false splits | Collapsing keeps each frame once, with its count, in the order of its innermost place. Except in an overflow, calling the same frames again doesn't change a cause. Overflows whose cycles have the same frames of the app have the same frames as their cause. No cause has two groups. | That the same cycle is found wherever the stack ran out, and that its frames are put in one order, so that those causes are equal. That one bug's addresses in several builds end up in one group. |
 | 5. Each report once | Each report on any page is in exactly one ranked group, and the total is the sum of the groups. Counting a page puts each new ID in the group of its cause, counts nothing else, and moves no earlier report. The JSON has each group's count and reports. | Reading a report's ID, and that a damaged report doesn't spoil its page. The text output. |
 | 6. The first build | A group's first build is the lowest among its reports, and the JSON has it. Larger groups rank first, then newer ones, and unreadable reports last. | The text output, which report is the example, and that other ties keep the order of the list. |
 | 7. No partial list | Paging starts at the first page and follows each cursor. A list is printed only after a page with no cursor, and never if a page failed. | That good servers do get a list printed, that the cursor is put in the URL, that a damaged page is a failure, and the exit codes. |
@@ -118,4 +118,5 @@ has the right build ID on it, or that a report marks the right libraries as the 
 The tests include failing servers, and two models on drawn input. One compiles known stacks to
 addresses, with inlining, system tables, overflows, unknown frames and overlapping pages. The other
 is a plain tally, which both outputs have to agree with. There's also a run on 100,000 reports. By
-hand, a million reports of 30 frames each took 18 s of processor time and 300 MB.
+hand, a million reports of 30 frames each took 18 s of processor time and 300 MB. Every table stays in
+memory until the end, at about 30 MB for 200,000 symbols.
